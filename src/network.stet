@@ -1,4 +1,6 @@
-// A checked graph with positive costs.
+// A checked graph with positive costs, and each node's distance from a goal.
+
+import graph
 
 // A one-way link. Its number is its index in the list that the network was built from.
 pub data Link { from: Int, to: Int, cost: Int }
@@ -6,6 +8,9 @@ pub data Link { from: Int, to: Int, cost: Int }
 // The graph package sets both limits. They keep the cost of any route within an Int.
 const max_count = 1 << 30
 const max_cost = 0xffff_ffff
+
+// A cheapest route has fewer links than the network has nodes.
+pub type Distance = Int where 0 <= it <= (max_count - 1) * max_cost
 
 pub type NetworkError = bad_size | bad_end(Int) | bad_cost(Int)
 
@@ -20,8 +25,16 @@ pub NetworkError is Shown {
 }
 
 // The links are frozen so that each plan can share them.
-pub type Network { pub readonly node_count: Size, pub readonly links: Frozen<List<Link>> }
+pub type Network {
+  pub readonly node_count: Size,
+  pub readonly links: Frozen<List<Link>>,
+  backward: graph.Network,  // Every link is reversed, since the search starts at the goal.
+  costs: List<u32>,
+}
   claim every link in @links { link.is_valid(@node_count) }
+  claim identical(some(@backward), reverse_links(@node_count, @links))
+  claim @backward.graph.node_count == @node_count and @backward.edge_count == @links.size
+  claim @costs.size == @links.size and every i, link in @links { @costs[i] == link.cost }
 
 pub spec fn Link.is_valid(self, node_count: Int) -> Bool {
   0 <= @from < node_count and 0 <= @to < node_count and 1 <= @cost <= max_cost
@@ -43,5 +56,50 @@ pub fn Network.new(node_count: Int, take links: List<Link>) -> Network fails Net
     if not (1 <= link.cost <= max_cost) { fail :bad_cost(number) }
   }
 
-  Network { node_count, links: Frozen.of(links) }
+  backward = reverse_links(node_count, links) else panic("the links were checked")
+  costs = links.map(link => u32(link.cost))
+  Network { node_count, links: Frozen.of(links), backward, costs }
+}
+
+pub fn Network.has_node(self, node: Int) -> Bool { 0 <= node < @node_count }
+
+fn reverse_links(node_count: Size, links: [Link]) -> graph.Network? {
+  graph.Network.from_edges(node_count, links.map(link => (link.to, link.from)))
+}
+
+// The least cost from each node to the goal, or none where the goal can't be reached.
+pub fn distances_to(network: Network, goal: Size) -> List<Distance?> {
+  require goal < network.node_count
+  claim result.size == network.node_count and result[goal] == 0
+  claim every link in network.links { is_no_shortcut(link, result) }
+
+  // allow(slow-guard): it only loops over the one goal.
+  paths = network.backward.shortest_paths([goal], network.costs)
+  var distances = List<Distance?>()
+  for node in 0..network.node_count {
+    invariant distances.size == node
+    invariant every done in 0..node { distances[done] == paths.cost(done) }
+
+    distances.push(paths.cost(node))
+  }
+
+  spec edges = network.links.map(link => (link.to, link.from))
+  prove every i, link in network.links { edges[i].0 == link.to and edges[i].1 == link.from }
+  prove every i, link in network.links { network.backward.has_numbered_edge(link.to, link.from, i) }
+  prove every i, link in network.links {
+    if distances[link.to] is some(rest) {
+      paths.cost(link.from) is some(least) and least <= rest + network.costs[i]
+    }
+  }
+
+  distances
+}
+
+// Taking this link doesn't reach the goal for less than the distance of the node that it leaves.
+pub spec fn is_no_shortcut(link: Link, distances: [Distance?]) -> Bool {
+  0 <= link.from < distances.size
+    and 0 <= link.to < distances.size
+    and if distances[link.to] is some(rest) {
+      distances[link.from] is some(least) and least <= link.cost + rest
+    }
 }
