@@ -2,8 +2,10 @@
 
 pub module
 
-import ./src/network { distances_to }
+import ./src/fork { Fork }
+import ./src/network { Distance, distances_to }
 import ./src/paths { cost_of, leads, no_path_is_a_shortcut }
+import ./src/weights { leads_closer, log_weight_of, nodes_on_the_way, weigh }
 
 pub type Link = network.Link
 pub type Network = network.Network
@@ -22,6 +24,16 @@ PlanError is Shown {
   }
 }
 
+// Link `links[i]` goes from `nodes[i]` to `nodes[i + 1]`. Among very many routes, a probability may
+// be too small for a float and come out as 0, so its natural logarithm is given too.
+pub data Route {
+  nodes: List<Int>,
+  links: List<Int>,
+  cost: Int,
+  probability: F64,
+  log_probability: F64,
+}
+
 // The ways from one node to another, and how likely each is.
 pub type Plan {
   pub readonly links: Frozen<List<Link>>,
@@ -29,6 +41,8 @@ pub type Plan {
   pub readonly goal: Size,
   pub readonly tolerance: F64,
   pub readonly least_cost: Int,
+  distances: List<Distance?>,
+  forks: List<Fork>,
 }
 
 // The tolerance is a cost: each `tolerance` of extra cost makes a route e (about 2.7) times less
@@ -68,5 +82,37 @@ pub fn Plan.new(map: Network, start: Int, goal: Int, tolerance: F64) -> Plan fai
   }
 
   least_cost = distances[start] else fail :unreachable
-  Plan { links: map.links, start, goal, tolerance, least_cost }
+  order = nodes_on_the_way(distances, start)
+  forks = weigh(map.links, distances, order, tolerance)
+  Plan { links: map.links, start, goal, tolerance, least_cost, distances, forks }
+}
+
+// Returns the route that takes these links, to see how likely it is. Returns none if they don't go
+// from the start to the goal, or if one of them doesn't lead closer to the goal.
+pub fn Plan.route_along(self, path: [Int]) -> Route? {
+  var node: Int = @start
+  for number in path {
+    link = try @links.get(number)
+    if link.from != node or not leads_closer(link, @distances) { return none }
+    node = link.to
+  }
+
+  if node == @goal { @describe(copy path) } else { none }
+}
+
+fn Plan.describe(self, take path: List<Int>) -> Route {
+  var nodes: List<Int> = [@start], cost = 0
+  for number in path {
+    nodes.push(@links[number].to)
+    cost += @links[number].cost
+  }
+
+  log_probability = @log_probability_at(cost)
+  Route { nodes, links: path, cost, probability: log_probability.exp(), log_probability }
+}
+
+// This is worked out from the cost, and not from the chance of each step, so that routes of equal
+// cost don't differ even by rounding.
+fn Plan.log_probability_at(self, cost: Int) -> F64 {
+  log_weight_of(cost - @least_cost, @tolerance) - @forks[@start].log_weight
 }

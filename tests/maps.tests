@@ -1,6 +1,7 @@
 // Networks for the tests to plan on.
 
-import detours { Link, Network }
+import detours { Link, Network, Plan }
+import ./model
 
 // With so few nodes and costs, generated links often meet and their routes often tie.
 pub const town_size = 6
@@ -24,4 +25,42 @@ pub fn links_of(roads: [Road]) -> List<Link> {
 // Each link is written as (from, to, cost).
 pub fn network_of(node_count: Int, links: [(Int, Int, Int)]) -> Network {
   Network.new(node_count, links.map(((from, to, cost)) => Link { from, to, cost }))
+}
+
+// Links 0 and 1 go by node 1 and cost 4, as do links 2 and 3 by node 2. Link 4 goes straight to
+// node 3 and costs 6. Link 5 crosses from node 1 to node 2, which is no closer.
+pub fn diamond() -> Network {
+  network_of(4, [(0, 1, 2), (1, 3, 2), (0, 2, 2), (2, 3, 2), (0, 3, 6), (1, 2, 1)])
+}
+
+// A row of nodes, each joined to the next by two links that cost 1. It has 2^length routes.
+pub fn double_chain(length: Size) -> Network {
+  Network.new(length + 1, List.filled_by(2 * length, i => Link {
+    from: i / 2,
+    to: i / 2 + 1,
+    cost: 1,
+  }))
+}
+
+pub table Mood | tolerance: F64 {
+  strict       | 0.0
+  hurried      | 0.4
+  relaxed      | 3.0
+  aimless      | F64.infinity()
+}
+
+// A trip from node 0 to the last node. A road through every node keeps the goal within reach.
+pub data Trip { main_road: [Cost; 5], roads: List<Road>, mood: Mood } where roads.size <= 16
+
+pub fn Trip.links(self) -> List<Link> {
+  links_of(@roads)
+    + List.filled_by(town_size - 1, i => Link { from: i, to: i + 1, cost: @main_road[i] })
+}
+
+pub fn Trip.plan(self) -> Plan {
+  Plan.new(Network.new(town_size, @links()), 0, town_size - 1, @mood.tolerance)
+}
+
+pub fn Trip.ways(self) -> List<model.Way> {
+  model.ways(@links(), 0, town_size - 1, @mood.tolerance)
 }

@@ -1,0 +1,18 @@
+// The links are numbered from 0.
+fn fork_of(log_weights: [F64]) -> Fork {
+  Fork.new(List.filled_by(log_weights.size, link => Exit { link, log_weight: log_weights[link] }))
+}
+
+test "chances follow the weights, however large or small those are" {
+  scale = each(0.0, 5000.0, -5000.0)
+  fork = fork_of([scale, scale + 3.0.ln()])
+  expect fork.branches[0].chance.is_near(0.25, 1e-12)
+  expect fork.branches[1].chance.is_near(0.75, 1e-12)
+  expect fork.log_weight.is_near(scale + 4.0.ln(), 1e-11)
+}
+
+test "an exit with no weight has no chance" {
+  fork = fork_of([-F64.infinity(), 2.0])
+  expect fork.branches.map(branch => branch.chance) == [0.0, 1.0]
+  expect fork.log_weight == 2.0
+}
