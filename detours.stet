@@ -2,10 +2,11 @@
 
 pub module
 
+import random { Rng }
 import ./src/fork { Fork }
 import ./src/network { Distance, distances_to }
 import ./src/paths { cost_of, leads, no_path_is_a_shortcut }
-import ./src/weights { leads_closer, log_weight_of, nodes_on_the_way, weigh }
+import ./src/weights { is_way_on, leads_closer, log_weight_of, nodes_on_the_way, weigh }
 
 pub type Link = network.Link
 pub type Network = network.Network
@@ -44,6 +45,16 @@ pub type Plan {
   distances: List<Distance?>,
   forks: List<Fork>,
 }
+  claim @forks.size == @distances.size and @start < @forks.size and @goal < @forks.size
+
+  // There's a way on from the start and from the end of every branch, until the goal.
+  claim @forks[@start].is_end() == (@start == @goal)
+  claim every node, fork in @forks {
+    every branch in fork.branches {
+      is_way_on(@links, @distances, node, branch.link)
+        and @forks[@links[branch.link].to].is_end() == (@links[branch.link].to == @goal)
+    }
+  }
 
 // The tolerance is a cost: each `tolerance` of extra cost makes a route e (about 2.7) times less
 // likely. At 0 only the cheapest routes are drawn, and at infinity all are equally likely.
@@ -82,16 +93,43 @@ pub fn Plan.new(map: Network, start: Int, goal: Int, tolerance: F64) -> Plan fai
   }
 
   least_cost = distances[start] else fail :unreachable
-  order = nodes_on_the_way(distances, start)
+  order = nodes_on_the_way(distances, start, goal)
   forks = weigh(map.links, distances, order, tolerance)
   Plan { links: map.links, start, goal, tolerance, least_cost, distances, forks }
+}
+
+// Draws a route. Each eligible route comes up with the probability that it carries.
+pub fn Plan.draw(self, edit rng: Rng) -> Route {
+  claim terminates
+  claim @is_eligible(result.links) and @is_true_to_its_links(result)
+  claim leads(@links, result.links, @start, @goal) and never_revisits(result.nodes)
+
+  var path = List<Int>(), node: Int = @start
+  while node != @goal {
+    invariant @is_begun(path) and node == @node_after(path, path.size)
+    invariant 0 <= node < @forks.size and @forks[node].is_end() == (node == @goal)
+    invariant leads(@links, path, @start, node)
+    decreases @distances[node] else 0
+
+    number = @forks[node].pick(edit rng).link
+    path.push(number)
+    node = @links[number].to
+  }
+
+  @describe(path)
 }
 
 // Returns the route that takes these links, to see how likely it is. Returns none if they don't go
 // from the start to the goal, or if one of them doesn't lead closer to the goal.
 pub fn Plan.route_along(self, path: [Int]) -> Route? {
+  claim (result is not none) == @is_eligible(path)
+  claim if result is some(route) { route.links == path and @is_true_to_its_links(route) }
+
   var node: Int = @start
-  for number in path {
+  for at, number in path {
+    invariant node == @node_after(path, at)
+    invariant every i in 0..at { is_way_on(@links, @distances, @node_after(path, i), path[i]) }
+
     link = try @links.get(number)
     if link.from != node or not leads_closer(link, @distances) { return none }
     node = link.to
@@ -101,8 +139,19 @@ pub fn Plan.route_along(self, path: [Int]) -> Route? {
 }
 
 fn Plan.describe(self, take path: List<Int>) -> Route {
+  proved require @is_eligible(path)
+  claim result.links == old path and @is_true_to_its_links(result) and never_revisits(result.nodes)
+
   var nodes: List<Int> = [@start], cost = 0
-  for number in path {
+  for at, number in path {
+    invariant nodes.size == at + 1 and every i, node in nodes { node == @node_after(path, i) }
+    invariant cost == cost_of(@links, path[..at])
+    invariant every i in 0..at {
+      (@distances[nodes[i]] else 0) > (@distances[nodes[at]] else 0)
+    }
+
+    invariant never_revisits(nodes)
+
     nodes.push(@links[number].to)
     cost += @links[number].cost
   }
@@ -115,4 +164,36 @@ fn Plan.describe(self, take path: List<Int>) -> Route {
 // cost don't differ even by rounding.
 fn Plan.log_probability_at(self, cost: Int) -> F64 {
   log_weight_of(cost - @least_cost, @tolerance) - @forks[@start].log_weight
+}
+
+// Each link leaves the node that the path has got to, and leads closer to the goal.
+spec fn Plan.is_begun(self, path: [Int]) -> Bool {
+  every i, number in path { is_way_on(@links, @distances, @node_after(path, i), number) }
+}
+
+pub spec fn Plan.is_eligible(self, path: [Int]) -> Bool {
+  @is_begun(path) and @node_after(path, path.size) == @goal
+}
+
+spec fn Plan.node_after(self, path: [Int], steps: Int) -> Int {
+  if path.get(steps - 1) is some(number) and @links.get(number) is some(link) {
+    link.to
+  } else {
+    @start
+  }
+}
+
+// The route's nodes and cost are those of its links, and its probability depends only on its cost.
+pub spec fn Plan.is_true_to_its_links(self, route: Route) -> Bool {
+  route.nodes.size == route.links.size + 1
+    and (every i, node in route.nodes { node == @node_after(route.links, i) })
+    and route.cost == cost_of(@links, route.links)
+    and identical(route.log_probability, @log_probability_at(route.cost))
+    and identical(route.probability, route.log_probability.exp())
+}
+
+pub spec fn never_revisits(nodes: [Int]) -> Bool {
+  every later in 0..nodes.size {
+    every earlier in 0..later { nodes[earlier] != nodes[later] }
+  }
 }

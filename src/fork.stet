@@ -2,25 +2,44 @@
 //
 // Weights are kept as logarithms, since they count routes, and a grid of 600 by 600 already has
 // more of those than a float can hold.
+//
+// Choices are made by a lottery with whole tickets, which the branches hold in proportion to their
+// chances. Every ticket belongs to a branch, so rounding can't leave a traveler with nowhere to go.
+
+import math
+import random { Rng }
+
+// A fork has about this many tickets, which leaves room in an Int for rounding.
+const tickets_for_certainty = F64(1 << 62)
 
 // A link out of the node, and the total weight of the routes that go on by it.
 pub data Exit { link: Size, log_weight: F64 }
 
-// A link out of the node, and the chance that someone who is there takes it.
-pub data Branch { link: Size, chance: F64 }
+// A link out of the node, and the chance that someone who is there takes it. Its tickets begin
+// where those of the branch before it end.
+pub data Branch { link: Size, chance: F64, tickets_end: Int }
 
 // The weight is the total for all the routes from this node to the goal.
 pub type Fork { pub readonly branches: List<Branch>, pub readonly log_weight: F64 }
+  where branches.is_empty() or branches[branches.size - 1].tickets_end > 0
+  claim every i, branch in @branches { tickets_start(@branches, i) <= branch.tickets_end }
+
+spec fn tickets_start(branches: [Branch], at: Int) -> Int {
+  branches.get(at - 1)?.tickets_end else 0
+}
 
 // The goal's fork. The only route from there is the empty one, whose weight is 1.
 pub fn Fork.end() -> Fork {
-  claim result.branches.is_empty()
+  claim result.is_end()
 
   Fork { branches: [], log_weight: 0.0 }
 }
 
+pub fn Fork.is_end(self) -> Bool { @branches.is_empty() }
+
 // Gives each exit a chance in proportion to its weight. At least one weight has to be above 0.
 pub fn Fork.new(exits: [Exit]) -> Fork {
+  require not exits.is_empty()
   claim result.branches.size == exits.size
   claim every i, branch in result.branches { branch.link == exits[i].link }
 
@@ -28,11 +47,42 @@ pub fn Fork.new(exits: [Exit]) -> Fork {
   var heaviest = -F64.infinity()
   for exit in exits { heaviest = max(heaviest, exit.log_weight) }
 
-  var branches =
-    exits.map(exit => Branch { link: exit.link, chance: (exit.log_weight - heaviest).exp() })
-  var total = 0.0
-  for branch in branches { total += branch.chance }
-  for edit branch in branches { branch.chance /= total }
+  weights = exits.map(exit => (exit.log_weight - heaviest).exp())
+  total = math.sum(weights)
+
+  var branches = List<Branch>(), tickets_end = 0
+  branches.reserve(exits.size)
+  for i, exit in exits {
+    invariant branches.size == i and tickets_end == tickets_start(branches, i)
+    invariant every k, branch in branches {
+      branch.link == exits[k].link and tickets_start(branches, k) <= branch.tickets_end
+    }
+
+    chance = weights[i] / total
+    tickets_end += (chance * tickets_for_certainty).to_int(low: 0)
+      else panic("a chance is from 0 to 1")
+    branches.push(Branch { link: exit.link, chance, tickets_end })
+  }
 
   Fork { branches, log_weight: heaviest + total.ln() }
+}
+
+// Chooses a branch for one traveler.
+pub fn Fork.pick(self, edit rng: Rng) -> Branch {
+  require not @is_end()
+  claim any branch in @branches { branch.link == result.link }
+
+  @holder_of(rng.below(@ticket_count()))
+}
+
+fn Fork.holder_of(self, ticket: Int) -> Branch {
+  require not @is_end(), ticket < @ticket_count()
+
+  @branches[@branches.partition_point(branch => branch.tickets_end <= ticket)]
+}
+
+fn Fork.ticket_count(self) -> Int {
+  require not @is_end()
+
+  @branches[@branches.size - 1].tickets_end
 }

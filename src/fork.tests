@@ -16,3 +16,12 @@ test "an exit with no weight has no chance" {
   expect fork.branches.map(branch => branch.chance) == [0.0, 1.0]
   expect fork.log_weight == 2.0
 }
+
+test "each ticket has one holder, and a branch with no chance holds none" {
+  never_taken = -F64.infinity()
+  fork = fork_of([never_taken, 0.0, never_taken, 0.0, never_taken])
+  half = 1 << 61
+  expect fork.ticket_count() == 2 * half
+  expect [0, half - 1, half, 2 * half - 1].map(ticket => fork.holder_of(ticket).link)
+    == [1, 1, 3, 3]
+}

@@ -8,26 +8,41 @@ import ./network { Distance, Link }
 
 // This is the rule for which links a route may use.
 pub fn leads_closer(link: Link, distances: [Distance?]) -> Bool {
-  distances[link.from] is some(here) and distances[link.to] is some(there) and there < here
+  distances.get(link.from) is some(some(here))
+    and distances.get(link.to) is some(some(there))
+    and there < here
 }
 
 pub fn log_weight_of(detour: Int, tolerance: F64) -> F64 {
   // The quotient would be NaN at 0 / 0, and have the wrong sign for a tolerance of -0.
-  if detour == 0 {
-    0.0
-  } else if tolerance == 0.0 {
-    -F64.infinity()
-  } else {
-    -F64(detour) / tolerance
-  }
+  if detour == 0 { return 0.0 }
+  if tolerance == 0.0 { -F64.infinity() } else { -F64(detour) / tolerance }
 }
 
-// The nodes that a route from the start might leave, nearest to the goal first. The start is last.
-pub fn nodes_on_the_way(distances: [Distance?], start: Size) -> List<Size> {
-  limit = distance_of(distances, start)
+// Whether a route from the start might have to choose a link at this node.
+pub fn is_on_the_way(distances: [Distance?], start: Size, goal: Size, node: Size) -> Bool {
+  require start < distances.size, node < distances.size
+
+  node != goal
+    and distances[node] is some(rest)
+    and distances[start] is some(whole)
+    and (node == start or rest < whole)
+}
+
+// Those nodes, nearest to the goal first.
+pub fn nodes_on_the_way(distances: [Distance?], start: Size, goal: Size) -> List<Size> {
+  require start < distances.size
+  claim every node in result {
+    node < distances.size and is_on_the_way(distances, start, goal, node)
+  }
+
+  claim every node in 0..distances.size {
+    if is_on_the_way(distances, start, goal, node) { result.has(node) }
+  }
+
   var nodes = List<Size>()
-  for node, distance in distances {
-    if distance is some(rest) and 0 < rest and (rest < limit or node == start) { nodes.push(node) }
+  for node in 0..distances.size {
+    if is_on_the_way(distances, start, goal, node) { nodes.push(node) }
   }
 
   nodes.sort_by_int(node => distance_of(distances, node))
@@ -36,14 +51,22 @@ pub fn nodes_on_the_way(distances: [Distance?], start: Size) -> List<Size> {
 
 // Returns a fork for each node. One that isn't in `order` has no branches.
 pub fn weigh(links: [Link], distances: [Distance?], order: [Size], tolerance: F64) -> List<Fork> {
-  var closer = List.filled(distances.size, List<Size>())
-  for number, link in links {
-    if leads_closer(link, distances) { closer[link.from].push(number) }
+  claim result.size == distances.size
+  claim every node, fork in result { fork.is_end() != order.has(node) }
+  claim every node, fork in result {
+    every branch in fork.branches { is_way_on(links, distances, node, branch.link) }
   }
 
+  ways_on = ways_on_from_each_node(links, distances)
   var forks = List.filled(distances.size, Fork.end())
-  for node in order {
-    exits = closer[node].map(number => {
+  for at, node in order {
+    invariant forks.size == distances.size
+    invariant every other, fork in forks { fork.is_end() != order[..at].has(other) }
+    invariant every other, fork in forks {
+      every branch in fork.branches { is_way_on(links, distances, other, branch.link) }
+    }
+
+    exits = ways_on[node].map(number => {
       link = links[number]
       detour = link.cost + distance_of(distances, link.to) - distance_of(distances, node)
       Exit {
@@ -56,6 +79,25 @@ pub fn weigh(links: [Link], distances: [Distance?], order: [Size], tolerance: F6
   }
 
   forks
+}
+
+// The link with this number leaves the node, and leads closer to the goal.
+pub spec fn is_way_on(links: [Link], distances: [Distance?], node: Int, number: Int) -> Bool {
+  0 <= number < links.size and links[number].from == node and leads_closer(links[number], distances)
+}
+
+fn ways_on_from_each_node(links: [Link], distances: [Distance?]) -> List<List<Size>> {
+  claim result.size == distances.size
+  claim every node, numbers in result {
+    every number in numbers { is_way_on(links, distances, node, number) }
+  }
+
+  var ways_on = List.filled(distances.size, List<Size>())
+  for number, link in links {
+    if leads_closer(link, distances) { ways_on[link.from].push(number) }
+  }
+
+  ways_on
 }
 
 fn distance_of(distances: [Distance?], node: Int) -> Distance {

@@ -64,3 +64,18 @@ pub fn Trip.plan(self) -> Plan {
 pub fn Trip.ways(self) -> List<model.Way> {
   model.ways(@links(), 0, town_size - 1, @mood.tolerance)
 }
+
+// A square of streets, with a link each way between neighbors. The node at (x, y) is y * side + x.
+pub fn grid(side: Size, cost: Int) -> Network {
+  var links = List<Link>()
+  for node in 0..side * side {
+    if node % side > 0 { links.extend(both_ways(node - 1, node, cost)) }
+    if node >= side { links.extend(both_ways(node - side, node, cost)) }
+  }
+
+  Network.new(side * side, links)
+}
+
+fn both_ways(a: Int, b: Int, cost: Int) -> [Link; 2] {
+  [Link { from: a, to: b, cost }, Link { from: b, to: a, cost }]
+}

@@ -1,0 +1,59 @@
+import detours { Plan }
+import random
+import ./maps { Trip, diamond, double_chain, grid, network_of }
+
+// How many times each path came up.
+fn tally(plan: Plan, draws: Int, seed: Int) -> Map<List<Int>, Int> {
+  var rng = random.new(seed), counts = Map<List<Int>, Int>()
+  for _ in 0..draws { counts.increment(plan.draw(edit rng).links) }
+
+  counts
+}
+
+// By Bernstein's inequality, a fair count is further out than this less than once in 10^10 tries.
+fn is_plausible(count: Int, draws: Int, probability: F64) -> Bool {
+  mean = F64(draws) * probability
+  F64(count).is_near(mean, 7.0 * (mean * (1.0 - probability)).sqrt() + 16.0)
+}
+
+test "a drawn route is one of the model's, and visits no node twice" (trip: Trip, seed: Int) {
+  var rng = random.new(seed)
+  route = trip.plan().draw(edit rng)
+  way = trip.ways().first_where(way => way.links == route.links) else panic("it isn't eligible")
+  links = trip.links()
+  expect route.nodes == [0] + way.links.map(number => links[number].to)
+  expect Set.of(route.nodes).size == route.nodes.size
+  expect route.cost == way.cost and route.probability.is_near(way.probability, 1e-12)
+  expect way.probability > 0.0
+}
+
+test "routes come up as often as the model says" (trip: Trip, seed: Int) {
+  counts = tally(trip.plan(), 2000, seed)
+  for way in trip.ways() {
+    expect is_plausible(counts.get(way.links) else 0, 2000, way.probability)
+  }
+}
+
+// A fair coin at each corner would send an eighth of the draws along each of two edges.
+test "the 20 shortest ways across a grid come up equally often" {
+  counts = tally(Plan.new(grid(4, 1), 0, 15, each(0.0, 1.0)), 40_000, 1)
+  expect counts.size == 20 and counts.all((_, count) => is_plausible(count, 40_000, 0.05))
+}
+
+test "with no tolerance, a detour is never drawn" {
+  counts = tally(Plan.new(diamond(), 0, 3, 0.0), 1000, 1)
+  expect counts.keys().sorted() == [[0, 1], [2, 3]]
+}
+
+test "a seed repeats its routes" {
+  plan = Plan.new(double_chain(2000), 0, 2000, 1.0)
+  var one = random.new(7), other = random.new(7)
+  first = plan.draw(edit one)
+  expect first == plan.draw(edit other) and first != plan.draw(edit one)
+}
+
+test "a trip from the goal draws the empty route" {
+  var rng = random.new(1)
+  route = Plan.new(network_of(1, [(0, 0, 1)]), 0, 0, 1.0).draw(edit rng)
+  expect route.nodes == [0] and route.links.is_empty() and route.probability == 1.0
+}
