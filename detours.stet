@@ -12,6 +12,8 @@ pub type Link = network.Link
 pub type Network = network.Network
 pub type NetworkError = network.NetworkError
 
+pub type Travelers = Int where it >= 0
+
 pub type PlanError = bad_start | bad_goal | bad_tolerance | unreachable
 
 PlanError is Shown {
@@ -44,6 +46,7 @@ pub type Plan {
   pub readonly least_cost: Int,
   distances: List<Distance?>,
   forks: List<Fork>,
+  order: List<Size>,  // The nodes that have branches, nearest to the goal first.
 }
   claim @forks.size == @distances.size and @start < @forks.size and @goal < @forks.size
 
@@ -95,7 +98,7 @@ pub fn Plan.new(map: Network, start: Int, goal: Int, tolerance: F64) -> Plan fai
   least_cost = distances[start] else fail :unreachable
   order = nodes_on_the_way(distances, start, goal)
   forks = weigh(map.links, distances, order, tolerance)
-  Plan { links: map.links, start, goal, tolerance, least_cost, distances, forks }
+  Plan { links: map.links, start, goal, tolerance, least_cost, distances, forks, order }
 }
 
 // Draws a route. Each eligible route comes up with the probability that it carries.
@@ -136,6 +139,29 @@ pub fn Plan.route_along(self, path: [Int]) -> Route? {
   }
 
   if node == @goal { @describe(copy path) } else { none }
+}
+
+// For each link, the chance that a drawn route uses it.
+pub fn Plan.link_chances(self) -> List<F64> {
+  claim result.size == @links.size
+
+  var chances = List.filled(@links.size, 0.0), visits = List.filled(@forks.size, 0.0)
+  visits[@start] = 1.0
+  for node in reverse @order {
+    // Where all the routes meet again, rounding can take the sum of their chances just past 1.
+    visit = min(visits[node], 1.0)
+    for branch in @forks[node].branches {
+      chances[branch.link] = visit * branch.chance
+      visits[@links[branch.link].to] += chances[branch.link]
+    }
+  }
+
+  chances
+}
+
+// For each link, how many of the travelers use it on average.
+pub fn Plan.expected_traffic(self, travelers: Travelers) -> List<F64> {
+  @link_chances().map(chance => chance * F64(travelers))
 }
 
 fn Plan.describe(self, take path: List<Int>) -> Route {

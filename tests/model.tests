@@ -55,3 +55,13 @@ fn paths_from(links: [Link], least: Map<Int, Int>, node: Int, goal: Int) -> List
 
   paths
 }
+
+// The total probability of the routes that use a link.
+pub fn chance_of(link: Int, routes: [Way]) -> F64 {
+  var chance = 0.0
+  for way in routes {
+    if way.links.has(link) { chance += way.probability }
+  }
+
+  chance
+}
