@@ -2,11 +2,15 @@
 
 pub module
 
+part src/crowd
+
 import random { Rng }
 import ./src/fork { Fork }
 import ./src/network { Distance, distances_to }
 import ./src/paths { cost_of, leads, no_path_is_a_shortcut }
-import ./src/weights { is_way_on, leads_closer, log_weight_of, nodes_on_the_way, weigh }
+import ./src/weights {
+  is_nearest_first, rank, is_way_on, leads_closer, log_weight_of, nodes_on_the_way, weigh,
+}
 
 pub type Link = network.Link
 pub type Network = network.Network
@@ -49,6 +53,11 @@ pub type Plan {
   order: List<Size>,  // The nodes that have branches, nearest to the goal first.
 }
   claim @forks.size == @distances.size and @start < @forks.size and @goal < @forks.size
+  claim is_nearest_first(@distances, @order)
+  claim every node in @order {
+    node < @forks.size and node != @goal and not @forks[node].is_end()
+  }
+  claim every node, fork in @forks { fork.is_end() or @order.has(node) }
 
   // There's a way on from the start and from the end of every branch, until the goal.
   claim @forks[@start].is_end() == (@start == @goal)
@@ -164,6 +173,34 @@ pub fn Plan.expected_traffic(self, travelers: Travelers) -> List<F64> {
   @link_chances().map(chance => chance * F64(travelers))
 }
 
+// For each link, a whole number of travelers that averages to its expected traffic. At each node,
+// those who arrive are shared among the links as fairly as whole numbers allow. The time that this
+// takes doesn't grow with the crowd.
+pub fn Plan.loads(self, travelers: Travelers, edit rng: Rng) -> List<Int> {
+  claim @only_loads_eligible_links(result)
+  claim every node in 0..@forks.size {
+    only_at(@start, node, travelers) + arrivals(@links, result, node)
+      == departures(@links, result, node) + only_at(@goal, node, travelers)
+  }
+
+  var loads = List.filled(@links.size, 0), waiting = List.filled(@forks.size, 0)
+  waiting[@start] = travelers
+
+  // The farthest node goes first, so that nobody arrives at a node after it has been emptied.
+  for at, node in reverse @order {
+    invariant @is_accounted_for(loads, waiting) and waiting.sum() == travelers
+    invariant every other, count in waiting {
+      count == 0 or other == @goal or @order[..at].has(other)
+    }
+
+    if waiting[node] > 0 { @send_on(node, edit loads, edit waiting, edit rng) }
+  }
+
+  prove every other, count in waiting { other == @goal or count == 0 }
+  prove waiting[@goal] == travelers
+  loads
+}
+
 fn Plan.describe(self, take path: List<Int>) -> Route {
   proved require @is_eligible(path)
   claim result.links == old path and @is_true_to_its_links(result) and never_revisits(result.nodes)
@@ -222,4 +259,24 @@ pub spec fn never_revisits(nodes: [Int]) -> Bool {
   every later in 0..nodes.size {
     every earlier in 0..later { nodes[earlier] != nodes[later] }
   }
+}
+
+pub spec fn Plan.only_loads_eligible_links(self, loads: [Int]) -> Bool {
+  loads.size == @links.size and every number, load in loads {
+    load == 0 or (load > 0 and leads_closer(@links[number], @distances))
+  }
+}
+
+pub spec fn arrivals(links: [Link], loads: [Int], node: Int) -> Int {
+  range_list(0, links.size).sum(i => if links.get(i)?.to == node { loads.get(i) else 0 } else { 0 })
+}
+
+pub spec fn departures(links: [Link], loads: [Int], node: Int) -> Int {
+  range_list(0, links.size)
+    .sum(i => if links.get(i)?.from == node { loads.get(i) else 0 } else { 0 })
+}
+
+// How many travelers are at the node, if they're all at `place`.
+pub spec fn only_at(place: Int, node: Int, travelers: Int) -> Int {
+  if node == place { travelers } else { 0 }
 }

@@ -75,6 +75,36 @@ pub fn Fork.pick(self, edit rng: Rng) -> Branch {
   @holder_of(rng.below(@ticket_count()))
 }
 
+// Returns how many of the travelers take each branch. That's the branch's exact share, rounded up
+// or down at random so that it's right on average.
+pub fn Fork.split(self, travelers: Int, edit rng: Rng) -> List<Int> {
+  require not @is_end(), travelers >= 0
+  claim result.size == @branches.size and result.sum() == travelers
+  claim every share in result { share >= 0 }
+
+  @split_from(travelers, rng.below(@ticket_count()))
+}
+
+// Spreads the travelers evenly over the tickets, and shifts them all by the same random offset.
+fn Fork.split_from(self, travelers: Int, offset: Int) -> List<Int> {
+  require not @is_end(), travelers >= 0, 0 <= offset < @ticket_count()
+  claim result.size == @branches.size and result.sum() == travelers
+  claim every share in result { share >= 0 }
+
+  var shares = List<Int>(), placed = 0
+  for i, branch in @branches {
+    invariant shares.size == i and shares.sum() == placed
+    invariant every share in shares { share >= 0 }
+    invariant placed == (travelers * tickets_start(@branches, i) + offset) / @ticket_count()
+
+    so_far = Int((i128(travelers) * branch.tickets_end + offset) / @ticket_count())
+    shares.push(so_far - placed)
+    placed = so_far
+  }
+
+  shares
+}
+
 fn Fork.holder_of(self, ticket: Int) -> Branch {
   require not @is_end(), ticket < @ticket_count()
 

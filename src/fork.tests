@@ -25,3 +25,24 @@ test "each ticket has one holder, and a branch with no chance holds none" {
   expect [0, half - 1, half, 2 * half - 1].map(ticket => fork.holder_of(ticket).link)
     == [1, 1, 3, 3]
 }
+
+type Tickets = List<u8> where 1 <= it.size <= 5 and it.any(count => count > 0)
+
+test "over all offsets, a branch gets its exact share, and is never a whole traveler off" (
+  tickets: Tickets,
+  travelers: u16,
+) {
+  var branches = List<Branch>(), total = 0
+  for link, count in tickets {
+    total += count
+    branches.push(Branch { link, chance: 0.0, tickets_end: total })
+  }
+
+  fork = Fork { branches, log_weight: 0.0 }
+  splits = List.filled_by(total, offset => fork.split_from(travelers, offset))
+  for i, count in tickets {
+    exact = Int(travelers) * count
+    expect splits.sum(shares => shares[i]) == exact
+    expect splits.all(shares => (shares[i] * total - exact).abs() < total)
+  }
+}

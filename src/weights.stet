@@ -40,6 +40,8 @@ pub fn nodes_on_the_way(distances: [Distance?], start: Size, goal: Size) -> List
     if is_on_the_way(distances, start, goal, node) { result.has(node) }
   }
 
+  claim is_nearest_first(distances, result)
+
   var nodes = List<Size>()
   for node in 0..distances.size {
     if is_on_the_way(distances, start, goal, node) { nodes.push(node) }
@@ -47,6 +49,18 @@ pub fn nodes_on_the_way(distances: [Distance?], start: Size, goal: Size) -> List
 
   nodes.sort_by_int(node => distance_of(distances, node))
   nodes
+}
+
+pub spec fn is_nearest_first(distances: [Distance?], nodes: [Size]) -> Bool {
+  every later in 0..nodes.size {
+    every earlier in 0..later {
+      rank(distances, nodes[earlier]) <= rank(distances, nodes[later])
+    }
+  }
+}
+
+pub spec fn rank(distances: [Distance?], node: Int) -> Int {
+  if distances.get(node) is some(some(distance)) { distance } else { 0 }
 }
 
 // Returns a fork for each node. One that isn't in `order` has no branches.
