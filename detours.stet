@@ -6,7 +6,7 @@ part src/crowd
 
 import random { Rng }
 import ./src/fork { Fork }
-import ./src/network { Distance, distances_to }
+import ./src/network { Distance, are_least_costs, distances_to }
 import ./src/paths { cost_of, leads, no_path_is_a_shortcut }
 import ./src/weights {
   is_nearest_first, rank, is_way_on, leads_closer, log_weight_of, nodes_on_the_way, weigh,
@@ -53,6 +53,7 @@ pub type Plan {
   order: List<Size>,  // The nodes that have branches, nearest to the goal first.
 }
   claim @forks.size == @distances.size and @start < @forks.size and @goal < @forks.size
+  claim are_least_costs(@links, @distances, @goal) and @distances[@start] == @least_cost
   claim is_nearest_first(@distances, @order)
   claim every node in @order {
     node < @forks.size and node != @goal and not @forks[node].is_end()

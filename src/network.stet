@@ -70,8 +70,7 @@ fn reverse_links(node_count: Size, links: [Link]) -> graph.Network? {
 // The least cost from each node to the goal, or none where the goal can't be reached.
 pub fn distances_to(network: Network, goal: Size) -> List<Distance?> {
   require goal < network.node_count
-  claim result.size == network.node_count and result[goal] == 0
-  claim every link in network.links { is_no_shortcut(link, result) }
+  claim result.size == network.node_count and are_least_costs(network.links, result, goal)
 
   // allow(slow-guard): it only loops over the one goal.
   paths = network.backward.shortest_paths([goal], network.costs)
@@ -92,7 +91,36 @@ pub fn distances_to(network: Network, goal: Size) -> List<Distance?> {
     }
   }
 
+  prove network.backward.has_only_edges(edges, false)
+  prove every node in 0..distances.size {
+    if node != goal and distances[node] is not none {
+      network.backward.has_valid_last_edge(paths, node, network.costs)
+    }
+  }
+
+  prove every node in 0..distances.size {
+    if node != goal and distances[node] is not none {
+      any i in 0..network.links.size {
+        edges[i].1 == node
+          and paths.cost_spec(node) == paths.cost_spec(edges[i].0) + network.costs[i]
+      }
+    }
+  }
+
   distances
+}
+
+// The goal is at 0, no link beats a node's distance, and some link achieves it. As costs are
+// positive, only the true least costs meet all three conditions.
+pub spec fn are_least_costs(links: [Link], distances: [Distance?], goal: Int) -> Bool {
+  0 <= goal < distances.size
+    and distances[goal] == 0
+    and (every link in links { is_no_shortcut(link, distances) })
+    and every node in 0..distances.size {
+      node == goal
+        or distances[node] is none
+        or any link in links { link.from == node and is_cheapest_way_on(link, distances) }
+    }
 }
 
 // Taking this link doesn't reach the goal for less than the distance of the node that it leaves.
@@ -102,4 +130,10 @@ pub spec fn is_no_shortcut(link: Link, distances: [Distance?]) -> Bool {
     and if distances[link.to] is some(rest) {
       distances[link.from] is some(least) and least <= link.cost + rest
     }
+}
+
+spec fn is_cheapest_way_on(link: Link, distances: [Distance?]) -> Bool {
+  distances.get(link.from) is some(some(least))
+    and distances.get(link.to) is some(some(rest))
+    and least == link.cost + rest
 }
