@@ -6,7 +6,7 @@ part src/crowd
 
 import random { Rng }
 import ./src/fork { Fork }
-import ./src/network { Distance, are_least_costs, distances_to }
+import ./src/network { Distance, are_least_costs, distances_to, max_cost, max_count }
 import ./src/paths { cost_of, leads, no_path_is_a_shortcut }
 import ./src/weights {
   is_nearest_first, rank, is_way_on, leads_closer, log_weight_of, nodes_on_the_way, weigh,
@@ -53,6 +53,7 @@ pub type Plan {
   order: List<Size>,  // The nodes that have branches, nearest to the goal first.
 }
   claim @forks.size == @distances.size and @start < @forks.size and @goal < @forks.size
+  claim @forks.size <= max_count and every link in @links { link.is_valid(@forks.size) }
   claim are_least_costs(@links, @distances, @goal) and @distances[@start] == @least_cost
   claim is_nearest_first(@distances, @order)
   claim every node in @order {
@@ -114,6 +115,7 @@ pub fn Plan.new(map: Network, start: Int, goal: Int, tolerance: F64) -> Plan fai
 // Draws a route. Each eligible route comes up with the probability that it carries.
 pub fn Plan.draw(self, edit rng: Rng) -> Route {
   claim terminates
+  claim never panics
   claim @is_eligible(result.links) and @is_true_to_its_links(result)
   claim leads(@links, result.links, @start, @goal) and never_revisits(result.nodes)
 
@@ -215,6 +217,10 @@ fn Plan.describe(self, take path: List<Int>) -> Route {
     }
 
     invariant never_revisits(nodes)
+    invariant 0 <= cost <= at * max_cost
+
+    // The cost can't overflow, as a route has no more nodes than the network does.
+    proof pigeonhole_in_range(nodes, node => node, 0, @forks.size)
 
     nodes.push(@links[number].to)
     cost += @links[number].cost

@@ -6,8 +6,8 @@ import graph
 pub data Link { from: Int, to: Int, cost: Int }
 
 // The graph package sets both limits. They keep the cost of any route within an Int.
-const max_count = 1 << 30
-const max_cost = 0xffff_ffff
+pub const max_count = 1 << 30
+pub const max_cost = 0xffff_ffff
 
 // A cheapest route has fewer links than the network has nodes.
 pub type Distance = Int where 0 <= it <= (max_count - 1) * max_cost
@@ -31,7 +31,7 @@ pub type Network {
   backward: graph.Network,  // Every link is reversed, since the search starts at the goal.
   costs: List<u32>,
 }
-  claim every link in @links { link.is_valid(@node_count) }
+  claim @node_count <= max_count and every link in @links { link.is_valid(@node_count) }
   claim identical(some(@backward), reverse_links(@node_count, @links))
   claim @backward.graph.node_count == @node_count and @backward.edge_count == @links.size
   claim @costs.size == @links.size and every i, link in @links { @costs[i] == link.cost }
