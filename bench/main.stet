@@ -1,0 +1,55 @@
+// Times each call on a grid of a million nodes and four million links, from corner to corner.
+
+import detours { Link, Network, Plan }
+import math
+import random { Rng }
+
+const side = 1000
+
+fn streets(edit rng: Rng) -> List<Link> {
+  var links = List<Link>()
+  for node in 0..side * side {
+    if node % side > 0 {
+      add_street(edit links, node - 1, node, rng.between(100, 130))
+    }
+
+    if node >= side {
+      add_street(edit links, node - side, node, rng.between(100, 130))
+    }
+  }
+
+  links
+}
+
+fn add_street(edit links: List<Link>, a: Int, b: Int, cost: Int) {
+  links.push(Link { from: a, to: b, cost })
+  links.push(Link { from: b, to: a, cost })
+}
+
+// Prints how long it has been since the last lap, and starts the next.
+fn lap(edit began: MonotonicTime, what: Str) {
+  Console.print("{(Clock.monotonic() - began).ms()} ms: {what}")
+  began = Clock.monotonic()
+}
+
+fn main() {
+  var rng = random.new(1)
+  links = streets(edit rng)
+
+  var began = Clock.monotonic()
+  city = Network.new(side * side, links)
+  lap(edit began, "a network of {city.links.size} links")
+
+  plan = Plan.new(city, 0, side * side - 1, 50.0)
+  lap(edit began, "a plan whose least cost is {plan.least_cost}")
+
+  var steps = 0
+  for _ in 0..1000 { steps += plan.draw(edit rng).links.size }
+  lap(edit began, "1000 routes, of {steps / 1000} links on average")
+
+  chances = plan.link_chances()
+  lap(edit began, "link chances, which add up to {math.sum(chances).to_fixed(6)}")
+
+  loads = plan.loads(1_000_000_000, edit rng)
+  lap(edit began, "loads for a billion travelers, on {loads.count(load => load > 0)} links")
+}

@@ -1,0 +1,35 @@
+import detours { Link, Network, Plan }
+import random
+import ./maps { grid }
+
+// The routes are the ways to order 599 steps right and 599 down, and there are some 10^359.
+test "a grid of 600 by 600 agrees with the binomial formula" {
+  set_time_limit(120s)
+  plan = Plan.new(grid(600, 0xffff_ffff), 0, 600 * 600 - 1, 1.0)
+  var rng = random.new(1)
+  route = plan.draw(edit rng)
+  expect route.cost == 1198 * 0xffff_ffff
+  expect route.log_probability.is_near(2.0 * 600.0.ln_gamma() - 1199.0.ln_gamma(), 1e-9)
+
+  // Link 0 is the first step right, and link 2 is a second one after it.
+  chances = plan.link_chances()
+  expect chances[0].is_near(0.5, 1e-12) and chances[2].is_near(0.5 * 598.0 / 1197.0, 1e-12)
+}
+
+test "a route may have 200,000 links" {
+  length = 200_000
+  road = Network.new(length + 1, List.filled_by(length, i => Link { from: i, to: i + 1, cost: 1 }))
+  plan = Plan.new(road, 0, length, 1.0)
+  var rng = random.new(1)
+  route = plan.draw(edit rng)
+  expect route.cost == length and route.probability == 1.0
+  expect plan.loads(3, edit rng) == List.filled(length, 3)
+}
+
+test "a node may have 200,000 links" {
+  lanes = 200_000
+  plan = Plan.new(Network.new(2, List.filled(lanes, Link { from: 0, to: 1, cost: 1 })), 0, 1, 1.0)
+  var rng = random.new(1)
+  expect plan.draw(edit rng).probability.is_near(1.0 / F64(lanes), 1e-18)
+  expect plan.loads(2 * lanes, edit rng) == List.filled(lanes, 2)
+}
