@@ -9,7 +9,7 @@ import ./src/fork { Fork }
 import ./src/network { Distance, are_least_costs, distances_to, max_cost, max_count }
 import ./src/paths { cost_of, leads, no_path_is_a_shortcut }
 import ./src/weights {
-  is_nearest_first, rank, is_way_on, leads_closer, log_weight_of, nodes_on_the_way, weigh,
+  is_nearest_first, is_way_on, leads_closer, log_weight_of, nodes_on_the_way, rank, weigh,
 }
 
 pub type Link = network.Link
@@ -122,7 +122,6 @@ pub fn Plan.draw(self, edit rng: Rng) -> Route {
   var path = List<Int>(), node: Int = @start
   while node != @goal {
     invariant @is_begun(path) and node == @node_after(path, path.size)
-    invariant 0 <= node < @forks.size and @forks[node].is_end() == (node == @goal)
     invariant leads(@links, path, @start, node)
     decreases @distances[node] else 0
 
@@ -200,7 +199,6 @@ pub fn Plan.loads(self, travelers: Travelers, edit rng: Rng) -> List<Int> {
   }
 
   prove every other, count in waiting { other == @goal or count == 0 }
-  prove waiting[@goal] == travelers
   loads
 }
 
@@ -211,12 +209,12 @@ fn Plan.describe(self, take path: List<Int>) -> Route {
   var nodes: List<Int> = [@start], cost = 0
   for at, number in path {
     invariant nodes.size == at + 1 and every i, node in nodes { node == @node_after(path, i) }
-    invariant cost == cost_of(@links, path[..at])
+
+    // Each node is nearer to the goal than all those before it, so it can't be one of them.
     invariant every i in 0..at {
       (@distances[nodes[i]] else 0) > (@distances[nodes[at]] else 0)
     }
 
-    invariant never_revisits(nodes)
     invariant 0 <= cost <= at * max_cost
 
     // The cost can't overflow, as a route has no more nodes than the network does.

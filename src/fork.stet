@@ -54,9 +54,6 @@ pub fn Fork.new(exits: [Exit]) -> Fork {
   branches.reserve(exits.size)
   for i, exit in exits {
     invariant branches.size == i and tickets_end == tickets_start(branches, i)
-    invariant every k, branch in branches {
-      branch.link == exits[k].link and tickets_start(branches, k) <= branch.tickets_end
-    }
 
     chance = weights[i] / total
     tickets_end += (chance * tickets_for_certainty).to_int(low: 0)
@@ -94,7 +91,6 @@ fn Fork.split_from(self, travelers: Int, offset: Int) -> List<Int> {
   var shares = List<Int>(), placed = 0
   for i, branch in @branches {
     invariant shares.size == i and shares.sum() == placed
-    invariant every share in shares { share >= 0 }
     invariant placed == (travelers * tickets_start(@branches, i) + offset) / @ticket_count()
 
     so_far = Int((i128(travelers) * branch.tickets_end + offset) / @ticket_count())

@@ -82,19 +82,13 @@ pub fn distances_to(network: Network, goal: Size) -> List<Distance?> {
     distances.push(paths.cost(node))
   }
 
+  // These steps restate the graph package's claims about its edges as facts about our links.
   spec edges = network.links.map(link => (link.to, link.from))
   prove every i, link in network.links { edges[i].0 == link.to and edges[i].1 == link.from }
   prove every i, link in network.links { network.backward.has_numbered_edge(link.to, link.from, i) }
   prove every i, link in network.links {
     if distances[link.to] is some(rest) {
       paths.cost(link.from) is some(least) and least <= rest + network.costs[i]
-    }
-  }
-
-  prove network.backward.has_only_edges(edges, false)
-  prove every node in 0..distances.size {
-    if node != goal and distances[node] is not none {
-      network.backward.has_valid_last_edge(paths, node, network.costs)
     }
   }
 

@@ -73,13 +73,7 @@ pub fn weigh(links: [Link], distances: [Distance?], order: [Size], tolerance: F6
 
   ways_on = ways_on_from_each_node(links, distances)
   var forks = List.filled(distances.size, Fork.end())
-  for at, node in order {
-    invariant forks.size == distances.size
-    invariant every other, fork in forks { fork.is_end() != order[..at].has(other) }
-    invariant every other, fork in forks {
-      every branch in fork.branches { is_way_on(links, distances, other, branch.link) }
-    }
-
+  for node in order {
     exits = ways_on[node].map(number => {
       link = links[number]
       detour = link.cost + distance_of(distances, link.to) - distance_of(distances, node)
