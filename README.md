@@ -56,7 +56,7 @@ A route is *eligible* if each of its links leads closer to the goal, which means
 - The probability that a route carries depends only on its cost, so eligible routes of equal cost carry exactly the same one. That they're drawn that often is only tested.
 - In a crowd's loads, everyone leaves the start and reaches the goal, and arrivals equal departures at every other node. No load is negative, and only links that lead closer have one.
 - A goal is reported as unreachable only if no path at all leads to it. Such a goal never gets a plan, so nothing can be drawn for it.
-- A network is refused exactly when it breaks the limits above, or has more than 2^30 nodes or links. `route_along` accepts exactly the eligible routes.
+- A network is refused exactly when it breaks the limits above, or its number of nodes or links isn't from 0 to 2^30. `route_along` accepts exactly the eligible routes.
 
 Apart from the first, these are about calls that return: that making a network, a plan or its loads doesn't panic is only tested. The proofs rely on the claims of Stet's `graph` and `random` packages.
 

@@ -73,7 +73,7 @@ pub type Plan {
 // The tolerance is a cost: each `tolerance` of extra cost makes a route e (about 2.7) times less
 // likely. At 0 only the cheapest routes are drawn, and at infinity all are equally likely.
 pub fn Plan.new(map: Network, start: Int, goal: Int, tolerance: F64) -> Plan fails PlanError {
-  claim if map.has_node(start) and map.has_node(goal) and tolerance >= 0.0 {
+  claim if 0 <= start < map.node_count and 0 <= goal < map.node_count and tolerance >= 0.0 {
     succeeds or fails :unreachable
   } else {
     fails :bad_start or fails :bad_goal or fails :bad_tolerance
@@ -84,7 +84,10 @@ pub fn Plan.new(map: Network, start: Int, goal: Int, tolerance: F64) -> Plan fai
   }
 
   claim if succeeds {
-    result.links == map.links and result.start == start and result.goal == goal
+    result.links == map.links
+      and result.start == start
+      and result.goal == goal
+      and identical(result.tolerance, tolerance)
   }
 
   claim if succeeds {

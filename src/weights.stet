@@ -8,6 +8,11 @@ import ./network { Distance, Link }
 
 // This is the rule for which links a route may use.
 pub fn leads_closer(link: Link, distances: [Distance?]) -> Bool {
+  claim result
+    == (reaches_goal(distances, link.from)
+      and reaches_goal(distances, link.to)
+      and rank(distances, link.to) < rank(distances, link.from))
+
   distances.get(link.from) is some(some(here))
     and distances.get(link.to) is some(some(there))
     and there < here
@@ -59,6 +64,11 @@ pub spec fn is_nearest_first(distances: [Distance?], nodes: [Size]) -> Bool {
   }
 }
 
+spec fn reaches_goal(distances: [Distance?], node: Int) -> Bool {
+  0 <= node < distances.size and distances[node] is not none
+}
+
+// A node's distance from the goal, as a plain number that claims can compare.
 pub spec fn rank(distances: [Distance?], node: Int) -> Int {
   if distances.get(node) is some(some(distance)) { distance } else { 0 }
 }
