@@ -1,6 +1,6 @@
 import detours { Link, Plan, Travelers }
 import random
-import ./maps { Trip, diamond, grid, network_of, town_size }
+import ./maps { Town, diamond, grid, network_of, town_size }
 import ./model
 
 // Arrivals less departures, at each node.
@@ -15,25 +15,29 @@ fn surpluses(node_count: Size, links: [Link], loads: [Int]) -> List<Int> {
 }
 
 test "everyone leaves the start and reaches the goal" (
-  trip: Trip,
+  town: Town,
   travelers: Travelers,
   seed: Int,
 ) {
   var rng = random.new(seed)
-  loads = trip.plan().loads(travelers, edit rng)
-  expect surpluses(town_size, trip.links(), loads) == [-travelers, 0, 0, 0, 0, travelers]
+  for trip in town.trips() {
+    var expected = List.filled(town_size, 0)
+    expected[trip.start] -= travelers
+    expected[trip.goal] += travelers
+    expect surpluses(town_size, town.links(), trip.plan.loads(travelers, edit rng)) == expected
+  }
 }
 
-test "each load is near the model's expected traffic" (trip: Trip, travelers: u32, seed: Int) {
+test "each load is near the model's expected traffic" (town: Town, travelers: u32, seed: Int) {
   var rng = random.new(seed)
-  ways = trip.ways()
-  for link, load in trip.plan().loads(travelers, edit rng) {
-    chance = model.chance_of(link, ways)
-    if chance == 0.0 { expect load == 0 }
-
+  for trip in town.trips() {
     // Rounding misplaces less than one traveler on each link of any route.
-    rounded_links = Set.of(ways.flat_map(way => way.links)).size
-    expect F64(load).is_near(chance * F64(travelers), F64(rounded_links))
+    rounded_links = Set.of(trip.ways.flat_map(way => way.links)).size
+    for link, load in trip.plan.loads(travelers, edit rng) {
+      chance = model.chance_of(link, trip.ways)
+      if chance == 0.0 { expect load == 0 }
+      expect F64(load).is_near(chance * F64(travelers), F64(rounded_links))
+    }
   }
 }
 

@@ -1,6 +1,6 @@
 import detours { Plan }
 import random
-import ./maps { Trip, diamond, double_chain, grid, network_of }
+import ./maps { Town, diamond, double_chain, grid, network_of }
 
 // How many times each path came up.
 fn tally(plan: Plan, draws: Int, seed: Int) -> Map<List<Int>, Int> {
@@ -16,21 +16,26 @@ fn is_plausible(count: Int, draws: Int, probability: F64) -> Bool {
   F64(count).is_near(mean, 7.0 * (mean * (1.0 - probability)).sqrt() + 16.0)
 }
 
-test "a drawn route is one of the model's, and visits no node twice" (trip: Trip, seed: Int) {
+test "a drawn route is one of the model's, and visits no node twice" (town: Town, seed: Int) {
   var rng = random.new(seed)
-  route = trip.plan().draw(edit rng)
-  way = trip.ways().first_where(way => way.links == route.links) else panic("it isn't eligible")
-  links = trip.links()
-  expect route.nodes == [0] + way.links.map(number => links[number].to)
-  expect Set.of(route.nodes).size == route.nodes.size
-  expect route.cost == way.cost and route.probability.is_near(way.probability, 1e-12)
-  expect way.probability > 0.0
+  links = town.links()
+  for trip in town.trips() {
+    route = trip.plan.draw(edit rng)
+    way = trip.ways.first_where(way => way.links == route.links) else panic("it isn't eligible")
+    expect route.nodes == [trip.start] + way.links.map(number => links[number].to)
+    expect Set.of(route.nodes).size == route.nodes.size
+    expect route.cost == way.cost and route.probability.is_near(way.probability, 1e-12)
+    expect way.probability > 0.0
+  }
 }
 
-test "routes come up as often as the model says" (trip: Trip, seed: Int) {
-  counts = tally(trip.plan(), 2000, seed)
-  for way in trip.ways() {
-    expect is_plausible(counts.get(way.links) else 0, 2000, way.probability)
+test "routes come up as often as the model says" (town: Town, seed: Int) {
+  set_time_limit(120s)
+  for trip in town.trips() {
+    counts = tally(trip.plan, 2000, seed)
+    for way in trip.ways {
+      expect is_plausible(counts.get(way.links) else 0, 2000, way.probability)
+    }
   }
 }
 

@@ -49,20 +49,31 @@ pub table Mood | tolerance: F64 {
   aimless      | F64.infinity()
 }
 
-// A trip from node 0 to the last node. A road through every node keeps the goal within reach.
-pub data Trip { main_road: [Cost; 5], roads: List<Road>, mood: Mood } where roads.size <= 16
+// A one-way main road goes through every node in turn, so that there's always a long trip to make.
+pub data Town { main_road: [Cost; 5], roads: List<Road>, mood: Mood } where roads.size <= 16
 
-pub fn Trip.links(self) -> List<Link> {
+pub fn Town.links(self) -> List<Link> {
   links_of(@roads)
     + List.filled_by(town_size - 1, i => Link { from: i, to: i + 1, cost: @main_road[i] })
 }
 
-pub fn Trip.plan(self) -> Plan {
-  Plan.new(Network.new(town_size, @links()), 0, town_size - 1, @mood.tolerance)
-}
+// A plan, beside the routes that the model lists for it.
+pub data Trip { start: Int, goal: Int, plan: Plan, ways: List<model.Way> }
 
-pub fn Trip.ways(self) -> List<model.Way> {
-  model.ways(@links(), 0, town_size - 1, @mood.tolerance)
+// The trips from every node to every node that the model can reach from it.
+pub fn Town.trips(self) -> List<Trip> {
+  links = @links()
+  network = Network.new(town_size, links)
+  var trips = List<Trip>()
+  for start in 0..town_size {
+    for goal in 0..town_size {
+      ways = model.ways(links, start, goal, @mood.tolerance)
+      if ways.is_empty() { continue }
+      trips.push(Trip { start, goal, plan: Plan.new(network, start, goal, @mood.tolerance), ways })
+    }
+  }
+
+  trips
 }
 
 // A square of streets, with a link each way between neighbors. The node at (x, y) is y * side + x.

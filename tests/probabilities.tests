@@ -1,5 +1,5 @@
 import detours { Plan, Route }
-import ./maps { Trip, diamond, double_chain, network_of }
+import ./maps { Town, diamond, double_chain, network_of }
 
 fn route(plan: Plan, path: [Int]) -> Route { plan.route_along(path) else panic("it's eligible") }
 
@@ -9,20 +9,22 @@ fn diamond_odds(tolerance: F64) -> List<F64> {
   [route(plan, [0, 1]).probability, route(plan, [2, 3]).probability, route(plan, [4]).probability]
 }
 
-test "each route has the model's cost and probability" (trip: Trip) {
-  plan = trip.plan()
-  for way in trip.ways() {
-    found = route(plan, way.links)
-    expect found.cost == way.cost and found.probability.is_near(way.probability, 1e-12)
+test "each route has the model's cost and probability" (town: Town) {
+  for trip in town.trips() {
+    for way in trip.ways {
+      found = route(trip.plan, way.links)
+      expect found.cost == way.cost and found.probability.is_near(way.probability, 1e-12)
+    }
   }
 }
 
-test "routes of equal cost are equally likely, and a cheaper one is never less so" (trip: Trip) {
-  plan = trip.plan()
-  routes = trip.ways().map(way => route(plan, way.links))
-  for a in routes {
-    for b in routes {
-      if a.cost <= b.cost { expect a.probability >= b.probability }
+test "routes of equal cost are equally likely, and a cheaper one is never less so" (town: Town) {
+  for trip in town.trips() {
+    routes = trip.ways.map(way => route(trip.plan, way.links))
+    for a in routes {
+      for b in routes {
+        if a.cost <= b.cost { expect a.probability >= b.probability }
+      }
     }
   }
 }

@@ -1,13 +1,25 @@
-import detours { Link, Network, Plan }
-import ./maps { Trip, diamond, double_chain, network_of }
+import detours { Link, Network, Plan, Travelers }
+import ./maps { Town, diamond, double_chain, network_of }
 import ./model
 
-test "a link's chance is the total probability of the routes that use it" (trip: Trip) {
-  chances = trip.plan().link_chances()
-  ways = trip.ways()
-  expect chances.size == trip.links().size
-  for link, chance in chances {
-    expect 0.0 <= chance <= 1.0 and chance.is_near(model.chance_of(link, ways), 1e-12)
+test "a link's chance is the total probability of the routes that use it" (town: Town) {
+  for trip in town.trips() {
+    chances = trip.plan.link_chances()
+    expect chances.size == town.links().size
+    for link, chance in chances {
+      expect 0.0 <= chance <= 1.0 and chance.is_near(model.chance_of(link, trip.ways), 1e-12)
+    }
+  }
+}
+
+test "expected traffic is the model's, for any crowd" (town: Town, travelers: Travelers) {
+  crowd = F64(travelers)
+  for trip in town.trips() {
+    traffic = trip.plan.expected_traffic(travelers)
+    expect traffic.size == town.links().size
+    for link, expected in traffic {
+      expect expected.is_near(crowd * model.chance_of(link, trip.ways), crowd * 1e-12)
+    }
   }
 }
 
