@@ -7,16 +7,21 @@ import ./model
 pub const town_size = 6
 
 pub type Node = Int where 0 <= it < town_size
-pub type Cost = Int where 1 <= it <= 4
+pub type Blocks = Int where 1 <= it <= 4
+pub type Extra = Int where 0 <= it <= 3
+
+// The extra isn't scaled, so two dear routes may differ by very little.
+pub data Cost { blocks: Blocks, extra: Extra }
 pub data Road { from: Node, to: Node, cost: Cost, is_two_way: Bool }
 
-pub fn links_of(roads: [Road]) -> List<Link> {
+fn Cost.at(self, scale: Scale) -> Int { @blocks * scale.block + @extra }
+
+pub fn links_of(roads: [Road], scale: Scale) -> List<Link> {
   var links = List<Link>()
   for road in roads {
-    links.push(Link { from: road.from, to: road.to, cost: road.cost })
-    if road.is_two_way {
-      links.push(Link { from: road.to, to: road.from, cost: road.cost })
-    }
+    cost = road.cost.at(scale)
+    links.push(Link { from: road.from, to: road.to, cost })
+    if road.is_two_way { links.push(Link { from: road.to, to: road.from, cost }) }
   }
 
   links
@@ -42,19 +47,40 @@ pub fn double_chain(length: Size) -> Network {
   }))
 }
 
-pub table Mood | tolerance: F64 {
-  strict       | 0.0
-  hurried      | 0.4
-  relaxed      | 3.0
-  aimless      | F64.infinity()
+// What a block costs. At the largest, a road of 4 blocks and 3 more is the dearest link allowed.
+pub table Scale | block: Int {
+  blocks        | 1
+  meters        | 100
+  centimeters   | 10_000
+  largest       | 0x3fff_ffff
 }
 
+pub type Percent = Int where 1 <= it <= 400
+pub type Tolerance = F64 where it >= 0.0
+
+// Only a tolerance that's near the size of the detours spreads the chances out.
+pub type Mood = strict | of_a_block(Percent) | of_one(Percent) | exactly(Tolerance) | aimless
+
 // A one-way main road goes through every node in turn, so that there's always a long trip to make.
-pub data Town { main_road: [Cost; 5], roads: List<Road>, mood: Mood } where roads.size <= 16
+pub data Town { main_road: [Cost; 5], roads: List<Road>, scale: Scale, mood: Mood }
+  where roads.size <= 16
+
+pub fn Town.tolerance(self) -> F64 {
+  match @mood {
+    :strict => 0.0
+    :of_a_block(percent) => F64(percent * @scale.block) / 100.0
+    :of_one(percent) => F64(percent) / 100.0
+    :exactly(tolerance) => tolerance
+    :aimless => F64.infinity()
+  }
+}
 
 pub fn Town.links(self) -> List<Link> {
-  links_of(@roads)
-    + List.filled_by(town_size - 1, i => Link { from: i, to: i + 1, cost: @main_road[i] })
+  main_road = List.filled_by(town_size - 1, i => {
+    Link { from: i, to: i + 1, cost: @main_road[i].at(@scale) }
+  })
+
+  links_of(@roads, @scale) + main_road
 }
 
 // A plan, beside the routes that the model lists for it.
@@ -67,9 +93,9 @@ pub fn Town.trips(self) -> List<Trip> {
   var trips = List<Trip>()
   for start in 0..town_size {
     for goal in 0..town_size {
-      ways = model.ways(links, start, goal, @mood.tolerance)
+      ways = model.ways(links, start, goal, @tolerance())
       if ways.is_empty() { continue }
-      trips.push(Trip { start, goal, plan: Plan.new(network, start, goal, @mood.tolerance), ways })
+      trips.push(Trip { start, goal, plan: Plan.new(network, start, goal, @tolerance()), ways })
     }
   }
 

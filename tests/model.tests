@@ -16,29 +16,26 @@ pub fn distances(links: [Link], goal: Int) -> Map<Int, Int> {
   least
 }
 
-pub data Way { links: List<Int>, cost: Int, probability: F64 }
+pub data Way { links: List<Int>, cost: Int, probability: F64, log_probability: F64 }
 
 // Lists every route whose links all lead closer to the goal, and shares the probability among them.
 pub fn ways(links: [Link], start: Int, goal: Int, tolerance: F64) -> List<Way> {
-  var found = paths_from(links, distances(links, goal), start, goal).map(path => {
-    Way { links: path, cost: path.sum(number => links[number].cost), probability: 0.0 }
-  })
+  paths = paths_from(links, distances(links, goal), start, goal)
+  costs = paths.map(path => path.sum(number => links[number].cost))
+  least = costs.min() else return []
 
-  least = found.map(way => way.cost).min() else return []
+  // A tolerance of -0 means the same as 0.
+  exponents =
+    costs.map(cost => if cost == least { 0.0 } else { F64(least - cost) / tolerance.abs() })
   var total = 0.0
-  for edit way in found {
-    way.probability = if way.cost == least {
-      1.0
-    } else {
-      (F64(least - way.cost) / tolerance).exp()
-    }
+  for exponent in exponents { total += exponent.exp() }
 
-    total += way.probability
-  }
-
-  for edit way in found { way.probability /= total }
-
-  found
+  List.filled_by(paths.size, i => Way {
+    links: paths[i],
+    cost: costs[i],
+    probability: exponents[i].exp() / total,
+    log_probability: exponents[i] - total.ln(),
+  })
 }
 
 fn paths_from(links: [Link], least: Map<Int, Int>, node: Int, goal: Int) -> List<List<Int>> {
@@ -64,4 +61,16 @@ pub fn chance_of(link: Int, routes: [Way]) -> F64 {
   }
 
   chance
+}
+
+// Whether a chance has the model's first 10 digits, however small it is. Below 1e-300, floats begin
+// to run out of digits.
+pub fn has_same_digits(found: F64, expected: F64) -> Bool {
+  found.is_near(expected, expected * 1e-10 + 1e-300)
+}
+
+// The same for a logarithm, which may be huge, or minus infinity.
+pub fn is_same_logarithm(found: F64, expected: F64) -> Bool {
+  if not expected.is_finite() { return found == expected }
+  found.is_near(expected, 1e-12 * max(expected.abs(), 1.0))
 }

@@ -1,13 +1,14 @@
 import detours { Network, Plan, PlanError }
-import ./maps { Node, Road, links_of, network_of, town_size }
+import ./maps { Node, Road, Scale, links_of, network_of, town_size }
 import ./model
 
 test "a plan has the least cost, or says that the goal is unreachable" (
   roads: List<Road>,
+  scale: Scale,
   start: Node,
   goal: Node,
 ) {
-  links = links_of(roads)
+  links = links_of(roads, scale)
   town = Network.new(town_size, links)
   if model.distances(links, goal).get(start) is some(least) {
     expect Plan.new(town, start, goal, 1.0).least_cost == least

@@ -1,5 +1,6 @@
 import detours { Plan, Route }
 import ./maps { Town, diamond, double_chain, network_of }
+import ./model
 
 fn route(plan: Plan, path: [Int]) -> Route { plan.route_along(path) else panic("it's eligible") }
 
@@ -14,6 +15,8 @@ test "each route has the model's cost and probability" (town: Town) {
     for way in trip.ways {
       found = route(trip.plan, way.links)
       expect found.cost == way.cost and found.probability.is_near(way.probability, 1e-12)
+      expect model.has_same_digits(found.probability, way.probability)
+      expect model.is_same_logarithm(found.log_probability, way.log_probability)
     }
   }
 }
@@ -23,7 +26,9 @@ test "routes of equal cost are equally likely, and a cheaper one is never less s
     routes = trip.ways.map(way => route(trip.plan, way.links))
     for a in routes {
       for b in routes {
-        if a.cost <= b.cost { expect a.probability >= b.probability }
+        if a.cost <= b.cost {
+          expect a.probability >= b.probability and a.log_probability >= b.log_probability
+        }
       }
     }
   }
@@ -32,6 +37,27 @@ test "routes of equal cost are equally likely, and a cheaper one is never less s
 test "a detour of one tolerance makes a route e times less likely" {
   odds = diamond_odds(2.0)
   expect odds[0] == odds[1] and (odds[0] / odds[2]).is_near(2.718281828459045, 1e-12)
+}
+
+// The two lanes from node 1 to node 0 differ by `detour`, which is `exponent` tolerances.
+test "the odds against a detour follow the formula, at any size of detour and tolerance" {
+  detour = each(1, 7, 1001, 250_000, (1 << 24) + 1, 0xffff_fffe)
+  exponent = each(1e-290, 1e-9, 0.01, 0.5, 1.0, 4.0, 50.0, 600.0, 1e6, 1e15, 1e300)
+  plan = Plan.new(network_of(2, [(1, 0, 1), (1, 0, 1 + detour)]), 1, 0, F64(detour) / exponent)
+  odds = (-exponent).exp()
+  expect model.is_same_logarithm(route(plan, [1]).log_probability, -exponent - odds.log1p())
+  expect model.has_same_digits(route(plan, [0]).probability, 1.0 / (1.0 + odds))
+  expect model.has_same_digits(plan.link_chances()[1], odds / (1.0 + odds))
+}
+
+test "detours add up along a route, past what one link can cost" {
+  most = 0xffff_ffff
+  town = network_of(3, [(2, 1, 1), (2, 1, most), (1, 0, 1), (1, 0, most)])
+  plan = Plan.new(town, 2, 0, F64(most - 1))
+  expect (route(plan, [0, 2]).log_probability - route(plan, [1, 3]).log_probability).is_near(
+    2.0,
+    1e-12,
+  )
 }
 
 test "with no tolerance, the cheapest routes share all the probability" {

@@ -7,7 +7,9 @@ test "a link's chance is the total probability of the routes that use it" (town:
     chances = trip.plan.link_chances()
     expect chances.size == town.links().size
     for link, chance in chances {
-      expect 0.0 <= chance <= 1.0 and chance.is_near(model.chance_of(link, trip.ways), 1e-12)
+      expected = model.chance_of(link, trip.ways)
+      expect 0.0 <= chance <= 1.0 and chance.is_near(expected, 1e-12)
+      expect model.has_same_digits(chance, expected)
     }
   }
 }
