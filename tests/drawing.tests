@@ -1,6 +1,7 @@
 import detours { Plan }
 import random
 import ./maps { Town, diamond, double_chain, grid, network_of }
+import ./model { is_plausible }
 
 // How many times each path came up.
 fn tally(plan: Plan, draws: Int, seed: Int) -> Map<List<Int>, Int> {
@@ -8,12 +9,6 @@ fn tally(plan: Plan, draws: Int, seed: Int) -> Map<List<Int>, Int> {
   for _ in 0..draws { counts.increment(plan.draw(edit rng).links) }
 
   counts
-}
-
-// By Bernstein's inequality, a fair count is further out than this less than once in 10^10 tries.
-fn is_plausible(count: Int, draws: Int, probability: F64) -> Bool {
-  mean = F64(draws) * probability
-  F64(count).is_near(mean, 7.0 * (mean * (1.0 - probability)).sqrt() + 16.0)
 }
 
 test "a drawn route is one of the model's, and visits no node twice" (town: Town, seed: Int) {
@@ -43,6 +38,13 @@ test "routes come up as often as the model says" (town: Town, seed: Int) {
 test "the 20 shortest ways across a grid come up equally often" {
   counts = tally(Plan.new(grid(4, 1), 0, 15, each(0.0, 1.0)), 40_000, 1)
   expect counts.size == 20 and counts.all((_, count) => is_plausible(count, 40_000, 0.05))
+}
+
+test "a rare route comes up as often as it should, wherever its link is in the list" {
+  rare = each(0..3)
+  lanes = List.filled_by(3, link => (1, 0, if link == rare { 8 } else { 1 }))
+  counts = tally(Plan.new(network_of(2, lanes), 1, 0, 1.0), 400_000, 1)
+  expect is_plausible(counts.get([rare]) else 0, 400_000, 1.0 / (1.0 + 2.0 * 7.0.exp()))
 }
 
 test "with no tolerance, a detour is never drawn" {

@@ -74,3 +74,9 @@ pub fn is_same_logarithm(found: F64, expected: F64) -> Bool {
   if not expected.is_finite() { return found == expected }
   found.is_near(expected, 1e-12 * max(expected.abs(), 1.0))
 }
+
+// By Bernstein's inequality, a fair count is further out than this less than once in 10^10 tries.
+pub fn is_plausible(count: Int, draws: Int, probability: F64) -> Bool {
+  mean = F64(draws) * probability
+  F64(count).is_near(mean, 7.0 * (mean * (1.0 - probability)).sqrt() + 16.0)
+}
