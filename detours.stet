@@ -9,7 +9,8 @@ import ./src/fork { Fork }
 import ./src/network { Distance, are_least_costs, distances_to, max_cost, max_count }
 import ./src/paths { cost_of, leads, no_path_is_a_shortcut }
 import ./src/weights {
-  is_nearest_first, is_way_on, leads_closer, log_weight_of, nodes_on_the_way, rank, weigh,
+  is_nearest_first, is_way_on, keeps_every_way_on, leads_closer, log_weight_of, nodes_on_the_way,
+  rank, weigh,
 }
 
 pub type Link = network.Link
@@ -68,6 +69,11 @@ pub type Plan {
       is_way_on(@links, @distances, node, branch.link)
         and @forks[@links[branch.link].to].is_end() == (@links[branch.link].to == @goal)
     }
+  }
+
+  // Wherever a route may go, no link that leads closer is left out, or kept twice.
+  claim every node, fork in @forks {
+    fork.is_end() or keeps_every_way_on(@links, @distances, node, fork)
   }
 
 // The tolerance is a cost: each `tolerance` of extra cost makes a route e (about 2.7) times less
@@ -235,6 +241,12 @@ fn Plan.describe(self, take path: List<Int>) -> Route {
 // cost don't differ even by rounding.
 fn Plan.log_probability_at(self, cost: Int) -> F64 {
   log_weight_of(cost - @least_cost, @tolerance) - @forks[@start].log_weight
+}
+
+// No eligible route is lost: each of its links is a branch of the fork that it leaves.
+pub proof fn every_eligible_route_is_kept(plan: Plan, path: [Int]) {
+  require plan.is_eligible(path)
+  claim every at, number in path { plan.forks[plan.node_after(path, at)].has_link(number) }
 }
 
 // Each link leaves the node that the path has got to, and leads closer to the goal.

@@ -37,6 +37,10 @@ pub fn Fork.end() -> Fork {
 
 pub fn Fork.is_end(self) -> Bool { @branches.is_empty() }
 
+pub spec fn Fork.has_link(self, number: Int) -> Bool {
+  any branch in @branches { branch.link == number }
+}
+
 // Gives each exit a chance in proportion to its weight. At least one weight has to be above 0.
 pub fn Fork.new(exits: [Exit]) -> Fork {
   require not exits.is_empty()
@@ -67,7 +71,7 @@ pub fn Fork.new(exits: [Exit]) -> Fork {
 // Chooses a branch for one traveler.
 pub fn Fork.pick(self, edit rng: Rng) -> Branch {
   require not @is_end()
-  claim any branch in @branches { branch.link == result.link }
+  claim @has_link(result.link)
 
   @holder_of(rng.below(@ticket_count()))
 }

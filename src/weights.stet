@@ -81,6 +81,10 @@ pub fn weigh(links: [Link], distances: [Distance?], order: [Size], tolerance: F6
     every branch in fork.branches { is_way_on(links, distances, node, branch.link) }
   }
 
+  claim every node, fork in result {
+    fork.is_end() or keeps_every_way_on(links, distances, node, fork)
+  }
+
   ways_on = ways_on_from_each_node(links, distances)
   var forks = List.filled(distances.size, Fork.end())
   for node in order {
@@ -104,10 +108,36 @@ pub spec fn is_way_on(links: [Link], distances: [Distance?], node: Int, number: 
   0 <= number < links.size and links[number].from == node and leads_closer(links[number], distances)
 }
 
+// The fork has a branch for each way on from the node. Its branches are in the order of their
+// links, so none of them is counted twice.
+pub spec fn keeps_every_way_on(
+  links: [Link],
+  distances: [Distance?],
+  node: Int,
+  fork: Fork,
+) -> Bool {
+  (every number in 0..links.size {
+    if is_way_on(links, distances, node, number) { fork.has_link(number) }
+  })
+    and every later in 0..fork.branches.size {
+      every earlier in 0..later { fork.branches[earlier].link < fork.branches[later].link }
+    }
+}
+
 fn ways_on_from_each_node(links: [Link], distances: [Distance?]) -> List<List<Size>> {
   claim result.size == distances.size
   claim every node, numbers in result {
     every number in numbers { is_way_on(links, distances, node, number) }
+  }
+
+  claim every number, link in links {
+    if leads_closer(link, distances) { result[link.from].has(number) }
+  }
+
+  claim every numbers in result {
+    every later in 0..numbers.size {
+      every earlier in 0..later { numbers[earlier] < numbers[later] }
+    }
   }
 
   var ways_on = List.filled(distances.size, List<Size>())
