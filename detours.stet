@@ -56,7 +56,7 @@ pub type Plan {
   claim @forks.size == @distances.size and @start < @forks.size and @goal < @forks.size
   claim @forks.size <= max_count and every link in @links { link.is_valid(@forks.size) }
   claim are_least_costs(@links, @distances, @goal) and @distances[@start] == @least_cost
-  claim is_nearest_first(@distances, @order)
+  claim is_nearest_first(@distances, @order) and @order.all_distinct(node => node)
   claim every node in @order {
     node < @forks.size and node != @goal and not @forks[node].is_end()
   }
@@ -145,6 +145,8 @@ pub fn Plan.draw(self, edit rng: Rng) -> Route {
 // Returns the route that takes these links, to see how likely it is. Returns none if they don't go
 // from the start to the goal, or if one of them doesn't lead closer to the goal.
 pub fn Plan.route_along(self, path: [Int]) -> Route? {
+  claim terminates
+  claim never panics
   claim (result is not none) == @is_eligible(path)
   claim if result is some(route) { route.links == path and @is_true_to_its_links(route) }
 
@@ -163,6 +165,8 @@ pub fn Plan.route_along(self, path: [Int]) -> Route? {
 
 // For each link, the chance that a drawn route uses it.
 pub fn Plan.link_chances(self) -> List<F64> {
+  claim terminates
+  claim never panics
   claim result.size == @links.size
 
   var chances = List.filled(@links.size, 0.0), visits = List.filled(@forks.size, 0.0)
@@ -181,6 +185,10 @@ pub fn Plan.link_chances(self) -> List<F64> {
 
 // For each link, how many of the travelers use it on average.
 pub fn Plan.expected_traffic(self, travelers: Travelers) -> List<F64> {
+  claim terminates
+  claim never panics
+  claim result.size == @links.size
+
   @link_chances().map(chance => chance * F64(travelers))
 }
 
@@ -188,7 +196,9 @@ pub fn Plan.expected_traffic(self, travelers: Travelers) -> List<F64> {
 // those who arrive are shared among the links as fairly as whole numbers allow. The time that this
 // takes doesn't grow with the crowd.
 pub fn Plan.loads(self, travelers: Travelers, edit rng: Rng) -> List<Int> {
-  claim @only_loads_eligible_links(result)
+  claim terminates
+  claim never panics
+  claim @only_loads_eligible_links(result) and every load in result { load <= travelers }
   claim every node in 0..@forks.size {
     only_at(@start, node, travelers) + arrivals(@links, result, node)
       == departures(@links, result, node) + only_at(@goal, node, travelers)
@@ -202,6 +212,11 @@ pub fn Plan.loads(self, travelers: Travelers, edit rng: Rng) -> List<Int> {
     invariant @is_accounted_for(loads, waiting) and waiting.sum() == travelers
     invariant every other, count in waiting {
       count == 0 or other == @goal or @order[..at].has(other)
+    }
+
+    // Each link is loaded once, so no load is larger than the crowd.
+    invariant every number, load in loads {
+      load == 0 or (load <= travelers and @order[at..].has(@links[number].from))
     }
 
     if waiting[node] > 0 { @send_on(node, edit loads, edit waiting, edit rng) }

@@ -42,6 +42,8 @@ pub spec fn Link.is_valid(self, node_count: Int) -> Bool {
 
 // Nodes are numbered from 0. Loops and parallel links are allowed.
 pub fn Network.new(node_count: Int, take links: List<Link>) -> Network fails NetworkError {
+  claim terminates
+  claim never panics
   claim succeeds
     == (0 <= node_count <= max_count
       and (old links).size <= max_count

@@ -45,7 +45,7 @@ pub fn nodes_on_the_way(distances: [Distance?], start: Size, goal: Size) -> List
     if is_on_the_way(distances, start, goal, node) { result.has(node) }
   }
 
-  claim is_nearest_first(distances, result)
+  claim is_nearest_first(distances, result) and result.all_distinct(node => node)
 
   var nodes = List<Size>()
   for node in 0..distances.size {
