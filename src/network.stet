@@ -1,6 +1,7 @@
 // A checked graph with positive costs, and each node's distance from a goal.
 
 import graph
+import ./paths { distance_is_in_range }
 
 // A one-way link. Its number is its index in the list that the network was built from.
 pub data Link { from: Int, to: Int, cost: Int }
@@ -72,55 +73,73 @@ fn reverse_links(node_count: Size, links: [Link]) -> graph.Network? {
 // The least cost from each node to the goal, or none where the goal can't be reached.
 pub fn distances_to(network: Network, goal: Size) -> List<Distance?> {
   require goal < network.node_count
+  claim terminates
+  claim never panics
   claim result.size == network.node_count and are_least_costs(network.links, result, goal)
 
   // allow(slow-guard): it only loops over the one goal.
-  paths = network.backward.shortest_paths([goal], network.costs)
-  var distances = List<Distance?>()
-  for node in 0..network.node_count {
-    invariant distances.size == node
-    invariant every done in 0..node { distances[done] == paths.cost(done) }
-
-    distances.push(paths.cost(node))
-  }
+  tree = network.backward.shortest_paths([goal], network.costs)
 
   // These steps restate the graph package's claims about its edges as facts about our links.
   spec edges = network.links.map(link => (link.to, link.from))
+  spec found = range_list(0, network.node_count).map(node => cost_found(tree, node))
   prove every i, link in network.links { edges[i].0 == link.to and edges[i].1 == link.from }
   prove every i, link in network.links { network.backward.has_numbered_edge(link.to, link.from, i) }
-  prove every i, link in network.links {
-    if distances[link.to] is some(rest) {
-      paths.cost(link.from) is some(least) and least <= rest + network.costs[i]
+  prove every node in 0..found.size {
+    if node != goal and found[node] is not none {
+      any i in 0..network.links.size {
+        edges[i].1 == node and tree.cost_spec(node) == tree.cost_spec(edges[i].0) + network.costs[i]
+      }
     }
   }
 
-  prove every node in 0..distances.size {
-    if node != goal and distances[node] is not none {
-      any i in 0..network.links.size {
-        edges[i].1 == node
-          and paths.cost_spec(node) == paths.cost_spec(edges[i].0) + network.costs[i]
-      }
+  prove are_achieved(network.links, found, goal)
+
+  // This is also why no real cost is mistaken for the package's "infinity".
+  prove every node in 0..found.size {
+    if found[node] is some(least) { 0 <= least <= (max_count - 1) * max_cost }
+  } by {
+    distance_is_in_range(network.links, found, goal, node)
+  }
+
+  prove every i, link in network.links {
+    if found[link.to] is some(rest) {
+      found[link.from] is some(least) and least <= rest + network.costs[i]
     }
+  }
+
+  var distances = List<Distance?>()
+  for node in 0..network.node_count {
+    invariant distances.size == node
+    invariant every done in 0..node { distances[done] == tree.cost(done) }
+
+    prove found[node] == tree.cost(node)
+    distances.push(tree.cost(node))
   }
 
   distances
 }
 
+spec fn cost_found(tree: graph.ShortestPaths, node: Int) -> Int? {
+  if tree.has_path(node) { tree.cost_spec(node) } else { none }
+}
+
 // The goal is at 0, no link beats a node's distance, and some link achieves it. As costs are
 // positive, only the true least costs meet all three conditions.
-pub spec fn are_least_costs(links: [Link], distances: [Distance?], goal: Int) -> Bool {
-  0 <= goal < distances.size
-    and distances[goal] == 0
-    and (every link in links { is_no_shortcut(link, distances) })
-    and every node in 0..distances.size {
-      node == goal
-        or distances[node] is none
-        or any link in links { link.from == node and is_cheapest_way_on(link, distances) }
-    }
+pub spec fn are_least_costs(links: [Link], distances: [Int?], goal: Int) -> Bool {
+  are_achieved(links, distances, goal) and every link in links { is_no_shortcut(link, distances) }
+}
+
+pub spec fn are_achieved(links: [Link], distances: [Int?], goal: Int) -> Bool {
+  0 <= goal < distances.size and distances[goal] == 0 and every node in 0..distances.size {
+    node == goal
+      or distances[node] is none
+      or any link in links { link.from == node and is_cheapest_way_on(link, distances) }
+  }
 }
 
 // Taking this link doesn't reach the goal for less than the distance of the node that it leaves.
-pub spec fn is_no_shortcut(link: Link, distances: [Distance?]) -> Bool {
+pub spec fn is_no_shortcut(link: Link, distances: [Int?]) -> Bool {
   0 <= link.from < distances.size
     and 0 <= link.to < distances.size
     and if distances[link.to] is some(rest) {
@@ -128,7 +147,7 @@ pub spec fn is_no_shortcut(link: Link, distances: [Distance?]) -> Bool {
     }
 }
 
-spec fn is_cheapest_way_on(link: Link, distances: [Distance?]) -> Bool {
+pub spec fn is_cheapest_way_on(link: Link, distances: [Int?]) -> Bool {
   distances.get(link.from) is some(some(least))
     and distances.get(link.to) is some(some(rest))
     and least == link.cost + rest

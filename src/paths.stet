@@ -1,6 +1,6 @@
 // What the claims mean by a path, which is a list of link numbers, and by its cost.
 
-import ./network { Distance, Link, is_no_shortcut }
+import ./network { Link, are_achieved, is_cheapest_way_on, is_no_shortcut, max_cost }
 
 // Each link of the path starts where the one before it ended.
 pub spec fn leads(links: [Link], path: [Int], from: Int, to: Int) -> Bool {
@@ -17,7 +17,7 @@ pub spec fn cost_of(links: [Link], path: [Int]) -> Int {
 // If no single link beats the distances, then no path does.
 pub proof fn no_path_is_a_shortcut(
   links: [Link],
-  distances: [Distance?],
+  distances: [Int?],
   path: [Int],
   from: Int,
   to: Int,
@@ -31,4 +31,38 @@ pub proof fn no_path_is_a_shortcut(
   if leads(links, path, from, to) and path.last() is some(last) {
     no_path_is_a_shortcut(links, distances, path[..path.size - 1], from, links[last].from)
   }
+}
+
+// Each link of a cheapest path leads to a nearer node, so it has no more links than there are
+// nearer nodes. That's why a distance fits its type.
+pub proof fn distance_is_in_range(links: [Link], distances: [Int?], goal: Int, node: Int) {
+  require are_achieved(links, distances, goal), 0 <= node < distances.size
+  require every link in links { link.is_valid(distances.size) }
+  claim if distances[node] is some(least) {
+    0 <= least <= count_nearer(distances, least) * max_cost
+      and count_nearer(distances, least) < distances.size
+  }
+
+  decreases count_nearer(distances, distances[node] else 0)
+
+  if distances[node] is some(least) {
+    count_nearer_grows(distances, node, least, least + 1)
+    if cheapest_way_on(links, distances, node) is some(number) {
+      count_nearer_grows(distances, links[number].to, least - links[number].cost, least)
+      distance_is_in_range(links, distances, goal, links[number].to)
+    }
+  }
+}
+
+spec fn cheapest_way_on(links: [Link], distances: [Int?], node: Int) -> Int? {
+  links.find_where(link => link.from == node and is_cheapest_way_on(link, distances))
+}
+
+spec fn count_nearer(distances: [Int?], limit: Int) -> Int {
+  distances.count(distance => distance is some(cost) and cost < limit)
+}
+
+proof fn count_nearer_grows(distances: [Int?], node: Int, low: Int, high: Int) {
+  require 0 <= node < distances.size, distances[node] == low, low < high
+  claim count_nearer(distances, low) < count_nearer(distances, high)
 }
