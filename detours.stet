@@ -7,7 +7,7 @@ part src/crowd
 import random { Rng }
 import ./src/fork { Fork }
 import ./src/network { Distance, are_least_costs, distances_to, max_cost, max_count }
-import ./src/paths { cost_of, leads, no_path_is_a_shortcut }
+import ./src/paths { cost_of, distance_has_a_path, has_path_of_cost, leads, no_path_is_a_shortcut }
 import ./src/weights {
   is_nearest_first, is_way_on, keeps_every_way_on, leads_closer, log_weight_of, nodes_on_the_way,
   rank, weigh,
@@ -96,6 +96,8 @@ pub fn Plan.new(map: Network, start: Int, goal: Int, tolerance: F64) -> Plan fai
       and identical(result.tolerance, tolerance)
   }
 
+  // Some path has the least cost, so a plan's goal can be reached, and no path costs less.
+  claim if succeeds { has_path_of_cost(map.links, start, goal, result.least_cost) }
   claim if succeeds {
     every path: List<Int> {
       if leads(map.links, path, start, goal) { result.least_cost <= cost_of(map.links, path) }
@@ -115,6 +117,7 @@ pub fn Plan.new(map: Network, start: Int, goal: Int, tolerance: F64) -> Plan fai
     no_path_is_a_shortcut(map.links, distances, path, start, goal)
   }
 
+  proof distance_has_a_path(map.links, distances, goal, start)
   least_cost = distances[start] else fail :unreachable
   order = nodes_on_the_way(distances, start, goal)
   forks = weigh(map.links, distances, order, tolerance)

@@ -14,6 +14,15 @@ pub spec fn cost_of(links: [Link], path: [Int]) -> Int {
   path.sum(number => links.get(number)?.cost else 0)
 }
 
+// A path of any length, which a `List<Int>` isn't.
+spec data Walk { path: List<Int> }
+
+pub spec fn has_path_of_cost(links: [Link], from: Int, to: Int, cost: Int) -> Bool {
+  any walk: Walk {
+    leads(links, walk.path, from, to) and cost_of(links, walk.path) == cost
+  }
+}
+
 // If no single link beats the distances, then no path does.
 pub proof fn no_path_is_a_shortcut(
   links: [Link],
@@ -31,6 +40,48 @@ pub proof fn no_path_is_a_shortcut(
   if leads(links, path, from, to) and path.last() is some(last) {
     no_path_is_a_shortcut(links, distances, path[..path.size - 1], from, links[last].from)
   }
+}
+
+// Some path from the node to the goal costs exactly the node's distance.
+pub proof fn distance_has_a_path(links: [Link], distances: [Int?], goal: Int, node: Int) {
+  require are_achieved(links, distances, goal), 0 <= node < distances.size
+  require every link in links { link.is_valid(distances.size) }
+  claim if distances[node] is some(least) { has_path_of_cost(links, node, goal, least) }
+  decreases count_nearer(distances, distances[node] else 0)
+
+  if node == goal {
+    path_is_one(links, [], goal, goal)
+  } else if distances[node] is some(least)
+      and cheapest_way_on(links, distances, node) is some(number) {
+    link = links[number]
+    count_nearer_grows(distances, link.to, least - link.cost, least)
+    distance_has_a_path(links, distances, goal, link.to)
+    prove every rest: Walk {
+      if leads(links, rest.path, link.to, goal) {
+        has_path_of_cost(links, node, goal, link.cost + cost_of(links, rest.path))
+      }
+    } by {
+      link_goes_in_front(links, number, rest.path, goal)
+      path_is_one(links, [number] + rest.path, node, goal)
+    }
+  }
+}
+
+proof fn link_goes_in_front(links: [Link], number: Int, path: [Int], to: Int) {
+  require 0 <= number < links.size, leads(links, path, links[number].to, to)
+  claim leads(links, [number] + path, links[number].from, to)
+
+  if path.last() is some(last) {
+    link_goes_in_front(links, number, path[..path.size - 1], links[last].from)
+  }
+}
+
+proof fn path_is_one(links: [Link], path: [Int], from: Int, to: Int) {
+  require leads(links, path, from, to)
+  claim has_path_of_cost(links, from, to, cost_of(links, path))
+
+  walk = Walk { path }
+  prove leads(links, walk.path, from, to)
 }
 
 // Each link of a cheapest path leads to a nearer node, so it has no more links than there are
