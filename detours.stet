@@ -79,6 +79,8 @@ pub type Plan {
 // The tolerance is a cost: each `tolerance` of extra cost makes a route e (about 2.7) times less
 // likely. At 0 only the cheapest routes are drawn, and at infinity all are equally likely.
 pub fn Plan.new(map: Network, start: Int, goal: Int, tolerance: F64) -> Plan fails PlanError {
+  claim terminates
+  claim never panics
   claim if 0 <= start < map.node_count and 0 <= goal < map.node_count and tolerance >= 0.0 {
     succeeds or fails :unreachable
   } else {

@@ -6,11 +6,17 @@
 // Choices are made by a lottery with whole tickets, which the branches hold in proportion to their
 // chances. Every ticket belongs to a branch, so rounding can't leave a traveler with nowhere to go.
 
-import math
+part lemmas/tickets
+
 import random { Rng }
+import ./logarithms { log_of_total, max_log_total, max_total, weight_of }
+import ./network { max_count }
 
 // A fork has about this many tickets, which leaves room in an Int for rounding.
 const tickets_for_certainty = F64(1 << 62)
+
+// No network comes near this. It only tells the proofs that nothing overflows.
+pub const max_log_weight = 1e12
 
 // A link out of the node, and the total weight of the routes that go on by it.
 pub data Exit { link: Size, log_weight: F64 }
@@ -44,28 +50,93 @@ pub spec fn Fork.has_link(self, number: Int) -> Bool {
 // Gives each exit a chance in proportion to its weight. At least one weight has to be above 0.
 pub fn Fork.new(exits: [Exit]) -> Fork {
   require not exits.is_empty()
+  proved require exits.size <= max_count
+  proved require every exit in exits { exit.log_weight <= max_log_weight }
+  proved require any exit in exits { exit.log_weight >= -max_log_weight }
+  claim never panics
   claim result.branches.size == exits.size
   claim every i, branch in result.branches { branch.link == exits[i].link }
+  claim every exit in exits { exit.log_weight <= result.log_weight }
+  claim any exit in exits { result.log_weight <= exit.log_weight + max_log_total }
 
   // Dividing by the heaviest leaves weights from 0 to 1, whose total is at least 1.
-  var heaviest = -F64.infinity()
-  for exit in exits { heaviest = max(heaviest, exit.log_weight) }
-
-  weights = exits.map(exit => (exit.log_weight - heaviest).exp())
-  total = math.sum(weights)
+  heaviest = heaviest_of(exits)
+  weights = exits.map(exit => weight_of(exit.log_weight - heaviest))
+  total = total_of(weights)
+  prove any i in 0..exits.size { weights[i] == 1.0 }
+  prove 1.0 <= total <= max_total
 
   var branches = List<Branch>(), tickets_end = 0
   branches.reserve(exits.size)
   for i, exit in exits {
     invariant branches.size == i and tickets_end == tickets_start(branches, i)
+    invariant every done in 0..i {
+      if weights[done] == 1.0 { tickets_end > 0 }
+    }
 
+    // The tickets stay within rounding of the chances so far, so they can't overflow.
+    invariant tickets_end >= 0
+    invariant F64(tickets_end) / tickets_for_certainty
+      <= sum_up_to(weights, i) / total + F64(i) * 1e-12
+
+    proof sum_grows(weights, i, weights.size)
+    proof sum_grows(weights, i + 1, weights.size)
     chance = weights[i] / total
-    tickets_end += (chance * tickets_for_certainty).to_int(low: 0)
-      else panic("a chance is from 0 to 1")
+    tickets = tickets_for(chance)
+    proof stays_within_rounding(tickets_end, tickets, sum_up_to(weights, i), weights[i], total, i)
+    tickets_end += tickets
     branches.push(Branch { link: exit.link, chance, tickets_end })
   }
 
-  Fork { branches, log_weight: heaviest + total.ln() }
+  Fork { branches, log_weight: heaviest + log_of_total(total) }
+}
+
+fn heaviest_of(exits: [Exit]) -> F64 {
+  proved require every exit in exits { not exit.log_weight.is_nan() }
+  claim every exit in exits { exit.log_weight <= result }
+  claim exits.is_empty() or any exit in exits { exit.log_weight == result }
+
+  var heaviest = -F64.infinity()
+  for at, exit in exits {
+    invariant every done in 0..at { exits[done].log_weight <= heaviest }
+    invariant if at == 0 {
+      heaviest == -F64.infinity()
+    } else {
+      any done in 0..at { exits[done].log_weight == heaviest }
+    }
+
+    heaviest = max(heaviest, exit.log_weight)
+  }
+
+  heaviest
+}
+
+// This is a plain loop because the prover can follow its rounding, which it can't for `math.sum`.
+fn total_of(weights: [F64]) -> F64 {
+  proved require weights.size <= max_count and every weight in weights { 0.0 <= weight <= 1.0 }
+  claim identical(result, sum_up_to(weights, weights.size))
+  claim 0.0 <= result <= max_total and every weight in weights { weight <= result }
+
+  var total = 0.0
+  for at, weight in weights {
+    invariant identical(total, sum_up_to(weights, at))
+    invariant 0.0 <= total <= F64(at) * 1.5
+    invariant every done in 0..at { weights[done] <= total }
+
+    total += weight
+  }
+
+  total
+}
+
+fn tickets_for(chance: F64) -> Int {
+  proved require 0.0 <= chance <= 1.0
+  claim never panics
+  claim 0 <= result <= 1 << 62
+  claim F64(result) <= chance * tickets_for_certainty
+  claim if chance >= 1e-10 { result > 0 }
+
+  (chance * tickets_for_certainty).to_int(low: 0) else panic("a chance is from 0 to 1")
 }
 
 // Chooses a branch for one traveler.

@@ -32,7 +32,8 @@ pub type Network {
   backward: graph.Network,  // Every link is reversed, since the search starts at the goal.
   costs: List<u32>,
 }
-  claim @node_count <= max_count and every link in @links { link.is_valid(@node_count) }
+  claim @node_count <= max_count and @links.size <= max_count
+  claim every link in @links { link.is_valid(@node_count) }
   claim identical(some(@backward), reverse_links(@node_count, @links))
   claim @backward.graph.node_count == @node_count and @backward.edge_count == @links.size
   claim @costs.size == @links.size and every i, link in @links { @costs[i] == link.cost }

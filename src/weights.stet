@@ -3,8 +3,11 @@
 // A route's weight is e^(-detour / tolerance), where its detour is what it costs above the least.
 // That's the product of its links' weights, since a route's detour is the sum of theirs.
 
-import ./fork { Exit, Fork }
-import ./network { Distance, Link }
+part lemmas/limits
+
+import ./fork { Exit, Fork, max_log_weight }
+import ./logarithms { max_log_total }
+import ./network { Distance, Link, are_least_costs, is_cheapest_way_on, is_no_shortcut, max_count }
 
 // This is the rule for which links a route may use.
 pub fn leads_closer(link: Link, distances: [Distance?]) -> Bool {
@@ -19,6 +22,9 @@ pub fn leads_closer(link: Link, distances: [Distance?]) -> Bool {
 }
 
 pub fn log_weight_of(detour: Int, tolerance: F64) -> F64 {
+  claim if detour == 0 { result == 0.0 }
+  claim if detour >= 0 and tolerance >= 0.0 { result <= 0.0 }
+
   // The quotient would be NaN at 0 / 0, and have the wrong sign for a tolerance of -0.
   if detour == 0 { return 0.0 }
   if tolerance == 0.0 { -F64.infinity() } else { -F64(detour) / tolerance }
@@ -37,6 +43,7 @@ pub fn is_on_the_way(distances: [Distance?], start: Size, goal: Size, node: Size
 // Those nodes, nearest to the goal first.
 pub fn nodes_on_the_way(distances: [Distance?], start: Size, goal: Size) -> List<Size> {
   require start < distances.size
+  claim never panics
   claim every node in result {
     node < distances.size and is_on_the_way(distances, start, goal, node)
   }
@@ -45,6 +52,7 @@ pub fn nodes_on_the_way(distances: [Distance?], start: Size, goal: Size) -> List
     if is_on_the_way(distances, start, goal, node) { result.has(node) }
   }
 
+  claim result.size <= distances.size
   claim is_nearest_first(distances, result) and result.all_distinct(node => node)
 
   var nodes = List<Size>()
@@ -52,6 +60,7 @@ pub fn nodes_on_the_way(distances: [Distance?], start: Size, goal: Size) -> List
     if is_on_the_way(distances, start, goal, node) { nodes.push(node) }
   }
 
+  prove every node in nodes { node < distances.size and distances[node] is not none }
   nodes.sort_by_int(node => distance_of(distances, node))
   nodes
 }
@@ -75,6 +84,17 @@ pub spec fn rank(distances: [Distance?], node: Int) -> Int {
 
 // Returns a fork for each node. One that isn't in `order` has no branches.
 pub fn weigh(links: [Link], distances: [Distance?], order: [Size], tolerance: F64) -> List<Fork> {
+  proved require links.size <= max_count and order.size <= max_count and tolerance >= 0.0
+  proved require every link in links {
+    link.is_valid(distances.size) and is_no_shortcut(link, distances)
+  }
+
+  proved require every node in order {
+    node < distances.size
+      and any link in links { link.from == node and is_cheapest_way_on(link, distances) }
+  }
+
+  claim never panics
   claim result.size == distances.size
   claim every node, fork in result { fork.is_end() != order.has(node) }
   claim every node, fork in result {
@@ -87,20 +107,73 @@ pub fn weigh(links: [Link], distances: [Distance?], order: [Size], tolerance: F6
 
   ways_on = ways_on_from_each_node(links, distances)
   var forks = List.filled(distances.size, Fork.end())
-  for node in order {
-    exits = ways_on[node].map(number => {
-      link = links[number]
-      detour = link.cost + distance_of(distances, link.to) - distance_of(distances, node)
-      Exit {
-        link: number,
-        log_weight: log_weight_of(detour, tolerance) + forks[link.to].log_weight,
-      }
-    })
+  for at, node in order {
+    // A node's routes weigh at least as much as its cheapest, and too little to overflow.
+    invariant every fork in forks { 0.0 <= fork.log_weight <= log_weight_limit(at) }
 
-    forks[node] = Fork.new(exits)
+    proof limit_leaves_room(at)
+    forks[node] = fork_among(ways_on[node], links, distances, forks, tolerance)
   }
 
   forks
+}
+
+// The choice among these links, given the forks that they lead to.
+fn fork_among(
+  numbers: [Size],
+  links: [Link],
+  distances: [Distance?],
+  forks: [Fork],
+  tolerance: F64,
+) -> Fork {
+  proved require numbers.size <= max_count and forks.size == distances.size and tolerance >= 0.0
+  proved require every link in links {
+    link.is_valid(distances.size) and is_no_shortcut(link, distances)
+  }
+
+  proved require every number in numbers {
+    number < links.size and leads_closer(links[number], distances)
+  }
+
+  proved require any number in numbers { is_cheapest_way_on(links[number], distances) }
+  proved require every fork in forks { 0.0 <= fork.log_weight <= max_log_weight }
+  claim never panics
+  claim result.branches.size == numbers.size
+  claim every i, branch in result.branches { branch.link == numbers[i] }
+  claim 0.0 <= result.log_weight
+  claim any fork in forks { result.log_weight <= fork.log_weight + max_log_total }
+
+  exits = numbers.map(number => {
+    link = links[number]
+    Exit {
+      link: number,
+      log_weight: log_weight_of(detour_of(link, distances), tolerance) + forks[link.to].log_weight,
+    }
+  })
+
+  prove every i, exit in exits { exit.log_weight <= forks[links[numbers[i]].to].log_weight }
+  prove every i, number in numbers {
+    if is_cheapest_way_on(links[number], distances) { exits[i].log_weight >= 0.0 }
+  }
+
+  prove every i, exit in exits {
+    exit.log_weight + max_log_total <= forks[links[numbers[i]].to].log_weight + max_log_total
+  } by {
+    adding_keeps_order(exit.log_weight, forks[links[numbers[i]].to].log_weight)
+  }
+
+  Fork.new(exits)
+}
+
+// What taking this link adds to the least that a route can cost.
+fn detour_of(link: Link, distances: [Distance?]) -> Int {
+  proved require link.is_valid(distances.size)
+    and is_no_shortcut(link, distances)
+    and leads_closer(link, distances)
+  claim never panics
+  claim result >= 0 and (result == 0) == is_cheapest_way_on(link, distances)
+
+  link.cost + distance_of(distances, link.to) - distance_of(distances, link.from)
 }
 
 // The link with this number leaves the node, and leads closer to the goal.
@@ -134,6 +207,7 @@ fn ways_on_from_each_node(links: [Link], distances: [Distance?]) -> List<List<Si
     if leads_closer(link, distances) { result[link.from].has(number) }
   }
 
+  claim every numbers in result { numbers.size <= links.size }
   claim every numbers in result {
     every later in 0..numbers.size {
       every earlier in 0..later { numbers[earlier] < numbers[later] }

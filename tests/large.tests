@@ -1,6 +1,7 @@
 import detours { Link, Network, Plan }
 import random
 import ./maps { grid }
+import ./model
 
 // The routes are the ways to order 599 steps right and 599 down, and there are some 10^359.
 test "a grid of 600 by 600 agrees with the binomial formula" {
@@ -32,4 +33,10 @@ test "a node may have 200,000 links" {
   var rng = random.new(1)
   expect plan.draw(edit rng).probability.is_near(1.0 / F64(lanes), 1e-18)
   expect plan.loads(2 * lanes, edit rng) == List.filled(lanes, 2)
+}
+
+test "rounding doesn't build up over 200,000 links of unequal weight" {
+  lanes = List.filled(200_000, Link { from: 0, to: 1, cost: 2 })
+  plan = Plan.new(Network.new(2, [Link { from: 0, to: 1, cost: 1 }] + lanes), 0, 1, 1.0)
+  expect model.has_same_digits(plan.link_chances()[0], 1.0 / (1.0 + 200_000.0 * (-1.0).exp()))
 }
