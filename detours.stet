@@ -5,12 +5,12 @@ pub module
 part src/crowd
 
 import random { Rng }
-import ./src/fork { Fork }
+import ./src/fork { Fork, max_log_weight }
 import ./src/network { Distance, are_least_costs, distances_to, max_cost, max_count }
 import ./src/paths { cost_of, distance_has_a_path, has_path_of_cost, leads, no_path_is_a_shortcut }
 import ./src/weights {
-  is_nearest_first, is_way_on, keeps_every_way_on, leads_closer, log_weight_of, nodes_on_the_way,
-  rank, weigh,
+  is_nearest_first, is_way_on, keeps_every_way_on, leads_closer, log_weight_of,
+  longer_detour_weighs_no_more, nodes_on_the_way, rank, weigh,
 }
 
 pub type Link = network.Link
@@ -70,6 +70,9 @@ pub type Plan {
         and @forks[@links[branch.link].to].is_end() == (@links[branch.link].to == @goal)
     }
   }
+
+  // The routes from any node weigh at least as much as the cheapest of them, whose weight is 1.
+  claim @tolerance >= 0.0 and every fork in @forks { 0.0 <= fork.log_weight <= max_log_weight }
 
   // Wherever a route may go, no link that leads closer is left out, or kept twice.
   claim every node, fork in @forks {
@@ -267,6 +270,20 @@ fn Plan.log_probability_at(self, cost: Int) -> F64 {
 pub proof fn every_eligible_route_is_kept(plan: Plan, path: [Int]) {
   require plan.is_eligible(path)
   claim every at, number in path { plan.forks[plan.node_after(path, at)].has_link(number) }
+}
+
+// A cheaper route never carries a lower log probability, even after rounding, and none is above 0.
+pub proof fn cheaper_is_never_less_likely(plan: Plan, cheap: Route, dear: Route) {
+  require leads(plan.links, cheap.links, plan.start, plan.goal)
+  require plan.is_true_to_its_links(cheap), plan.is_true_to_its_links(dear), cheap.cost <= dear.cost
+  claim dear.log_probability <= cheap.log_probability <= 0.0
+
+  no_path_is_a_shortcut(plan.links, plan.distances, cheap.links, plan.start, plan.goal)
+  longer_detour_weighs_no_more(
+    cheap.cost - plan.least_cost,
+    dear.cost - plan.least_cost,
+    plan.tolerance,
+  )
 }
 
 // Each link leaves the node that the path has got to, and leads closer to the goal.

@@ -30,6 +30,11 @@ pub fn log_weight_of(detour: Int, tolerance: F64) -> F64 {
   if tolerance == 0.0 { -F64.infinity() } else { -F64(detour) / tolerance }
 }
 
+pub proof fn longer_detour_weighs_no_more(short: Int, long: Int, tolerance: F64) {
+  require 0 <= short <= long <= Int.max_value(), tolerance >= 0.0
+  claim log_weight_of(long, tolerance) <= log_weight_of(short, tolerance)
+}
+
 // Whether a route from the start might have to choose a link at this node.
 pub fn is_on_the_way(distances: [Distance?], start: Size, goal: Size, node: Size) -> Bool {
   require start < distances.size, node < distances.size
@@ -96,6 +101,7 @@ pub fn weigh(links: [Link], distances: [Distance?], order: [Size], tolerance: F6
 
   claim never panics
   claim result.size == distances.size
+  claim every fork in result { 0.0 <= fork.log_weight <= max_log_weight }
   claim every node, fork in result { fork.is_end() != order.has(node) }
   claim every node, fork in result {
     every branch in fork.branches { is_way_on(links, distances, node, branch.link) }
