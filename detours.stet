@@ -175,14 +175,22 @@ pub fn Plan.route_along(self, path: [Int]) -> Route? {
 pub fn Plan.link_chances(self) -> List<F64> {
   claim terminates
   claim never panics
-  claim result.size == @links.size
+  claim @are_chances(result)
 
   var chances = List.filled(@links.size, 0.0), visits = List.filled(@forks.size, 0.0)
   visits[@start] = 1.0
   for node in reverse @order {
+    invariant @are_chances(chances)
+      and visits.size == @forks.size
+      and every sum in visits { sum >= 0.0 }
+
     // Where all the routes meet again, rounding can take the sum of their chances just past 1.
     visit = min(visits[node], 1.0)
     for branch in @forks[node].branches {
+      invariant @are_chances(chances)
+        and visits.size == @forks.size
+        and every sum in visits { sum >= 0.0 }
+
       chances[branch.link] = visit * branch.chance
       visits[@links[branch.link].to] += chances[branch.link]
     }
@@ -196,6 +204,10 @@ pub fn Plan.expected_traffic(self, travelers: Travelers) -> List<F64> {
   claim terminates
   claim never panics
   claim result.size == @links.size
+  claim every number, traffic in result {
+    0.0 <= traffic <= F64(travelers)
+      and (traffic == 0.0 or leads_closer(@links[number], @distances))
+  }
 
   @link_chances().map(chance => chance * F64(travelers))
 }
@@ -315,6 +327,13 @@ pub spec fn Plan.is_true_to_its_links(self, route: Route) -> Bool {
 pub spec fn never_revisits(nodes: [Int]) -> Bool {
   every later in 0..nodes.size {
     every earlier in 0..later { nodes[earlier] != nodes[later] }
+  }
+}
+
+// Each is from 0 to 1, so none is NaN, and only a link that leads closer has any chance.
+pub spec fn Plan.are_chances(self, chances: [F64]) -> Bool {
+  chances.size == @links.size and every number, chance in chances {
+    chance == 0.0 or (0.0 < chance <= 1.0 and leads_closer(@links[number], @distances))
   }
 }
 

@@ -29,6 +29,7 @@ pub data Branch { link: Size, chance: F64, tickets_end: Int }
 pub type Fork { pub readonly branches: List<Branch>, pub readonly log_weight: F64 }
   where branches.is_empty() or branches[branches.size - 1].tickets_end > 0
   claim every i, branch in @branches { tickets_start(@branches, i) <= branch.tickets_end }
+  claim every branch in @branches { 0.0 <= branch.chance <= 1.0 }
 
 spec fn tickets_start(branches: [Branch], at: Int) -> Int {
   branches.get(at - 1)?.tickets_end else 0
