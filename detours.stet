@@ -10,7 +10,7 @@ import ./src/network { Distance, are_least_costs, distances_to, max_cost, max_co
 import ./src/paths { cost_of, distance_has_a_path, has_path_of_cost, leads, no_path_is_a_shortcut }
 import ./src/weights {
   is_nearest_first, is_way_on, keeps_every_way_on, leads_closer, log_weight_of,
-  longer_detour_weighs_no_more, nodes_on_the_way, rank, weigh,
+  longer_detour_weighs_no_more, nodes_on_the_way, rank, takes_no_detour, weigh,
 }
 
 pub type Link = network.Link
@@ -79,6 +79,10 @@ pub type Plan {
     fork.is_end() or keeps_every_way_on(@links, @distances, node, fork)
   }
 
+  claim if @tolerance == 0.0 {
+    every fork in @forks { takes_no_detour(@links, @distances, fork) }
+  }
+
 // The tolerance is a cost: each `tolerance` of extra cost makes a route e (about 2.7) times less
 // likely. At 0 only the cheapest routes are drawn, and at infinity all are equally likely.
 pub fn Plan.new(map: Network, start: Int, goal: Int, tolerance: F64) -> Plan fails PlanError {
@@ -135,11 +139,16 @@ pub fn Plan.draw(self, edit rng: Rng) -> Route {
   claim never panics
   claim @is_eligible(result.links) and @is_true_to_its_links(result)
   claim leads(@links, result.links, @start, @goal) and never_revisits(result.nodes)
+  claim if @tolerance == 0.0 { result.cost == @least_cost }
 
   var path = List<Int>(), node: Int = @start
   while node != @goal {
     invariant @is_begun(path) and node == @node_after(path, path.size)
     invariant leads(@links, path, @start, node)
+    invariant if @tolerance == 0.0 {
+      cost_of(@links, path) + rank(@distances, node) == @least_cost
+    }
+
     decreases @distances[node] else 0
 
     number = @forks[node].pick(edit rng).link

@@ -48,6 +48,11 @@ pub spec fn Fork.has_link(self, number: Int) -> Bool {
   any branch in @branches { branch.link == number }
 }
 
+// The branch at this position holds some tickets, so it can be drawn.
+pub spec fn Fork.may_take(self, at: Int) -> Bool {
+  0 <= at < @branches.size and tickets_start(@branches, at) < @branches[at].tickets_end
+}
+
 // Gives each exit a chance in proportion to its weight. At least one weight has to be above 0.
 pub fn Fork.new(exits: [Exit]) -> Fork {
   require not exits.is_empty()
@@ -57,6 +62,10 @@ pub fn Fork.new(exits: [Exit]) -> Fork {
   claim never panics
   claim result.branches.size == exits.size
   claim every i, branch in result.branches { branch.link == exits[i].link }
+  claim every i, exit in exits {
+    if exit.log_weight == -F64.infinity() { not result.may_take(i) }
+  }
+
   claim every exit in exits { exit.log_weight <= result.log_weight }
   claim any exit in exits { result.log_weight <= exit.log_weight + max_log_total }
 
@@ -65,6 +74,10 @@ pub fn Fork.new(exits: [Exit]) -> Fork {
   weights = exits.map(exit => weight_of(exit.log_weight - heaviest))
   total = total_of(weights)
   prove any i in 0..exits.size { weights[i] == 1.0 }
+  prove every i, exit in exits {
+    if exit.log_weight == -F64.infinity() { weights[i] == 0.0 }
+  }
+
   prove 1.0 <= total <= max_total
 
   var branches = List<Branch>(), tickets_end = 0
@@ -73,6 +86,10 @@ pub fn Fork.new(exits: [Exit]) -> Fork {
     invariant branches.size == i and tickets_end == tickets_start(branches, i)
     invariant every done in 0..i {
       if weights[done] == 1.0 { tickets_end > 0 }
+    }
+
+    invariant every done in 0..i {
+      if weights[done] == 0.0 { branches[done].tickets_end == tickets_start(branches, done) }
     }
 
     // The tickets stay within rounding of the chances so far, so they can't overflow.
@@ -135,6 +152,7 @@ fn tickets_for(chance: F64) -> Int {
   claim never panics
   claim 0 <= result <= 1 << 62
   claim F64(result) <= chance * tickets_for_certainty
+  claim if chance == 0.0 { result == 0 }
   claim if chance >= 1e-10 { result > 0 }
 
   (chance * tickets_for_certainty).to_int(low: 0) else panic("a chance is from 0 to 1")
@@ -143,7 +161,7 @@ fn tickets_for(chance: F64) -> Int {
 // Chooses a branch for one traveler.
 pub fn Fork.pick(self, edit rng: Rng) -> Branch {
   require not @is_end()
-  claim @has_link(result.link)
+  claim any i, branch in @branches { branch.link == result.link and @may_take(i) }
 
   @holder_of(rng.below(@ticket_count()))
 }
@@ -178,7 +196,10 @@ fn Fork.split_from(self, travelers: Int, offset: Int) -> List<Int> {
 }
 
 fn Fork.holder_of(self, ticket: Int) -> Branch {
-  require not @is_end(), ticket < @ticket_count()
+  require not @is_end(), 0 <= ticket < @ticket_count()
+  claim any i, branch in @branches {
+    branch.link == result.link and tickets_start(@branches, i) <= ticket < branch.tickets_end
+  }
 
   @branches[@branches.partition_point(branch => branch.tickets_end <= ticket)]
 }

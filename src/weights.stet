@@ -23,6 +23,8 @@ pub fn leads_closer(link: Link, distances: [Distance?]) -> Bool {
 
 pub fn log_weight_of(detour: Int, tolerance: F64) -> F64 {
   claim if detour == 0 { result == 0.0 }
+  claim if detour > 0 and tolerance == 0.0 { result == -F64.infinity() }
+  claim if detour > 0 and tolerance > 0.0 { result == -F64(detour) / tolerance }
   claim if detour >= 0 and tolerance >= 0.0 { result <= 0.0 }
 
   // The quotient would be NaN at 0 / 0, and have the wrong sign for a tolerance of -0.
@@ -33,6 +35,8 @@ pub fn log_weight_of(detour: Int, tolerance: F64) -> F64 {
 pub proof fn longer_detour_weighs_no_more(short: Int, long: Int, tolerance: F64) {
   require 0 <= short <= long <= Int.max_value(), tolerance >= 0.0
   claim log_weight_of(long, tolerance) <= log_weight_of(short, tolerance)
+
+  if short > 0 and tolerance > 0.0 { dividing_keeps_order(-F64(long), -F64(short), tolerance) }
 }
 
 // Whether a route from the start might have to choose a link at this node.
@@ -111,6 +115,10 @@ pub fn weigh(links: [Link], distances: [Distance?], order: [Size], tolerance: F6
     fork.is_end() or keeps_every_way_on(links, distances, node, fork)
   }
 
+  claim if tolerance == 0.0 {
+    every fork in result { takes_no_detour(links, distances, fork) }
+  }
+
   ways_on = ways_on_from_each_node(links, distances)
   var forks = List.filled(distances.size, Fork.end())
   for at, node in order {
@@ -146,6 +154,7 @@ fn fork_among(
   claim never panics
   claim result.branches.size == numbers.size
   claim every i, branch in result.branches { branch.link == numbers[i] }
+  claim if tolerance == 0.0 { takes_no_detour(links, distances, result) }
   claim 0.0 <= result.log_weight
   claim any fork in forks { result.log_weight <= fork.log_weight + max_log_total }
 
@@ -166,6 +175,12 @@ fn fork_among(
     exit.log_weight + max_log_total <= forks[links[numbers[i]].to].log_weight + max_log_total
   } by {
     adding_keeps_order(exit.log_weight, forks[links[numbers[i]].to].log_weight)
+  }
+
+  prove every i, number in numbers {
+    if tolerance == 0.0 and not is_cheapest_way_on(links[number], distances) {
+      exits[i].log_weight == -F64.infinity()
+    }
   }
 
   Fork.new(exits)
@@ -201,6 +216,15 @@ pub spec fn keeps_every_way_on(
     and every later in 0..fork.branches.size {
       every earlier in 0..later { fork.branches[earlier].link < fork.branches[later].link }
     }
+}
+
+// Each branch that can be drawn is the first link of a cheapest path.
+pub spec fn takes_no_detour(links: [Link], distances: [Distance?], fork: Fork) -> Bool {
+  every i, branch in fork.branches {
+    if fork.may_take(i) {
+      branch.link < links.size and is_cheapest_way_on(links[branch.link], distances)
+    }
+  }
 }
 
 fn ways_on_from_each_node(links: [Link], distances: [Distance?]) -> List<List<Size>> {

@@ -1,4 +1,4 @@
-// Why the logarithms of the weights stay finite.
+// Why the logarithms of the weights stay finite, and keep their order when they're rounded.
 
 part of weights
 
@@ -19,4 +19,9 @@ proof fn limit_leaves_room(steps: Int) {
 proof fn adding_keeps_order(low: F64, high: F64) {
   require low <= high
   claim low + max_log_total <= high + max_log_total
+}
+
+proof fn dividing_keeps_order(low: F64, high: F64, divisor: F64) {
+  require -1e19 <= low <= high <= -1.0, divisor > 0.0
+  claim low / divisor <= high / divisor
 }
