@@ -172,6 +172,7 @@ pub fn Fork.split(self, travelers: Int, edit rng: Rng) -> List<Int> {
   require not @is_end(), travelers >= 0
   claim result.size == @branches.size and result.sum() == travelers
   claim every share in result { share >= 0 }
+  claim every i, share in result { @is_fair_share(i, share, travelers) }
 
   @split_from(travelers, rng.below(@ticket_count()))
 }
@@ -181,18 +182,37 @@ fn Fork.split_from(self, travelers: Int, offset: Int) -> List<Int> {
   require not @is_end(), travelers >= 0, 0 <= offset < @ticket_count()
   claim result.size == @branches.size and result.sum() == travelers
   claim every share in result { share >= 0 }
+  claim every i, share in result { @is_fair_share(i, share, travelers) }
 
   var shares = List<Int>(), placed = 0
   for i, branch in @branches {
     invariant shares.size == i and shares.sum() == placed
     invariant placed == (travelers * tickets_start(@branches, i) + offset) / @ticket_count()
+    invariant every done, share in shares { @is_fair_share(done, share, travelers) }
 
     so_far = Int((i128(travelers) * branch.tickets_end + offset) / @ticket_count())
+    prove @is_fair_share(i, so_far - placed, travelers) by {
+      rounding_is_fair(
+        travelers,
+        tickets_start(@branches, i),
+        branch.tickets_end,
+        offset,
+        @ticket_count(),
+      )
+    }
+
     shares.push(so_far - placed)
     placed = so_far
   }
 
   shares
+}
+
+// The share is less than one traveler from the branch's exact share, going by its tickets.
+spec fn Fork.is_fair_share(self, at: Int, share: Int, travelers: Int) -> Bool {
+  held = tickets_start(@branches, at + 1) - tickets_start(@branches, at)
+  all = tickets_start(@branches, @branches.size)
+  -all < share * all - travelers * held < all
 }
 
 fn Fork.holder_of(self, ticket: Int) -> Branch {
