@@ -94,6 +94,10 @@ pub fn Plan.new(map: Network, start: Int, goal: Int, tolerance: F64) -> Plan fai
     fails :bad_start or fails :bad_goal or fails :bad_tolerance
   }
 
+  // The first thing that's wrong is the one reported.
+  claim (fails :bad_start) == not (0 <= start < map.node_count)
+  claim (fails :bad_goal) == (0 <= start < map.node_count and not (0 <= goal < map.node_count))
+
   claim if fails :unreachable {
     every path: List<Int> { not leads(map.links, path, start, goal) }
   }

@@ -54,6 +54,12 @@ pub fn Network.new(node_count: Int, take links: List<Link>) -> Network fails Net
     result.node_count == node_count and result.links.value == old links
   }
 
+  // The first link that's wrong is the one reported.
+  spec first_bad = (old links).find_where(link => not link.is_valid(node_count))
+  claim (fails :bad_size) == not (0 <= node_count <= max_count and (old links).size <= max_count)
+  claim if fails :bad_end(number) { first_bad == number }
+  claim if fails :bad_cost(number) { first_bad == number }
+
   if not (0 <= node_count <= max_count) or links.size > max_count { fail :bad_size }
   for number, link in links {
     if not (0 <= link.from < node_count and 0 <= link.to < node_count) { fail :bad_end(number) }
