@@ -79,6 +79,7 @@ pub type Plan {
     fork.is_end() or keeps_every_way_on(@links, @distances, node, fork)
   }
 
+  // With no tolerance, a link that makes a detour is kept, but can't be drawn.
   claim if @tolerance == 0.0 {
     every fork in @forks { takes_no_detour(@links, @distances, fork) }
   }

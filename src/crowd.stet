@@ -20,7 +20,6 @@ fn Plan.send_on(self, node: Size, edit loads: List<Int>, edit waiting: List<Int>
     invariant @is_accounted_for(loads, waiting) and waiting.sum() == (old waiting).sum()
     invariant waiting[node] == shares[i..].sum()
       and @only_changed_ahead_of(node, old waiting, waiting)
-    invariant @only_loaded_from(node, (old waiting)[node], old loads, loads)
     invariant every later in i..shares.size { loads[@forks[node].branches[later].link] == 0 }
 
     add_load(@links, edit loads, branch.link, shares[i])

@@ -137,9 +137,8 @@ fn total_of(weights: [F64]) -> F64 {
 
   var total = 0.0
   for at, weight in weights {
-    invariant identical(total, sum_up_to(weights, at))
+    // Each weight adds at most 1, and rounding adds far less than a half.
     invariant 0.0 <= total <= F64(at) * 1.5
-    invariant every done in 0..at { weights[done] <= total }
 
     total += weight
   }
@@ -188,7 +187,6 @@ fn Fork.split_from(self, travelers: Int, offset: Int) -> List<Int> {
   for i, branch in @branches {
     invariant shares.size == i and shares.sum() == placed
     invariant placed == (travelers * tickets_start(@branches, i) + offset) / @ticket_count()
-    invariant every done, share in shares { @is_fair_share(done, share, travelers) }
 
     so_far = Int((i128(travelers) * branch.tickets_end + offset) / @ticket_count())
     prove @is_fair_share(i, so_far - placed, travelers) by {

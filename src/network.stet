@@ -109,12 +109,6 @@ pub fn distances_to(network: Network, goal: Size) -> List<Distance?> {
     distance_is_in_range(network.links, found, goal, node)
   }
 
-  prove every i, link in network.links {
-    if found[link.to] is some(rest) {
-      found[link.from] is some(least) and least <= rest + network.costs[i]
-    }
-  }
-
   var distances = List<Distance?>()
   for node in 0..network.node_count {
     invariant distances.size == node

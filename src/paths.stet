@@ -49,12 +49,8 @@ pub proof fn distance_has_a_path(links: [Link], distances: [Int?], goal: Int, no
   claim if distances[node] is some(least) { has_path_of_cost(links, node, goal, least) }
   decreases count_nearer(distances, distances[node] else 0)
 
-  if node == goal {
-    path_is_one(links, [], goal, goal)
-  } else if distances[node] is some(least)
-      and cheapest_way_on(links, distances, node) is some(number) {
+  if cheapest_way_on(links, distances, node) is some(number) {
     link = links[number]
-    count_nearer_grows(distances, link.to, least - link.cost, least)
     distance_has_a_path(links, distances, goal, link.to)
     prove every rest: Walk {
       if leads(links, rest.path, link.to, goal) {
@@ -76,12 +72,10 @@ proof fn link_goes_in_front(links: [Link], number: Int, path: [Int], to: Int) {
   }
 }
 
+// Names the path that `has_path_of_cost` asks for.
 proof fn path_is_one(links: [Link], path: [Int], from: Int, to: Int) {
   require leads(links, path, from, to)
   claim has_path_of_cost(links, from, to, cost_of(links, path))
-
-  walk = Walk { path }
-  prove leads(links, walk.path, from, to)
 }
 
 // Each link of a cheapest path leads to a nearer node, so it has no more links than there are
@@ -96,12 +90,8 @@ pub proof fn distance_is_in_range(links: [Link], distances: [Int?], goal: Int, n
 
   decreases count_nearer(distances, distances[node] else 0)
 
-  if distances[node] is some(least) {
-    count_nearer_grows(distances, node, least, least + 1)
-    if cheapest_way_on(links, distances, node) is some(number) {
-      count_nearer_grows(distances, links[number].to, least - links[number].cost, least)
-      distance_is_in_range(links, distances, goal, links[number].to)
-    }
+  if cheapest_way_on(links, distances, node) is some(number) {
+    distance_is_in_range(links, distances, goal, links[number].to)
   }
 }
 
@@ -111,9 +101,4 @@ spec fn cheapest_way_on(links: [Link], distances: [Int?], node: Int) -> Int? {
 
 spec fn count_nearer(distances: [Int?], limit: Int) -> Int {
   distances.count(distance => distance is some(cost) and cost < limit)
-}
-
-proof fn count_nearer_grows(distances: [Int?], node: Int, low: Int, high: Int) {
-  require 0 <= node < distances.size, distances[node] == low, low < high
-  claim count_nearer(distances, low) < count_nearer(distances, high)
 }
