@@ -1,5 +1,8 @@
 // The links are numbered from 0.
 fn fork_of(log_weights: [F64]) -> Fork {
+  require log_weights.all(log_weight => log_weight <= max_log_weight)
+  require log_weights.any(log_weight => log_weight >= -max_log_weight)
+
   Fork.new(List.filled_by(log_weights.size, link => Exit { link, log_weight: log_weights[link] }))
 }
 
