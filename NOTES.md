@@ -12,6 +12,9 @@
 3. A route's probability is how often it's drawn, and a link's chance is the total probability of the routes that use it.
 4. Nobody in a crowd is lost or made up: all leave the start, all reach the goal, and arrivals equal departures at every other node.
 5. I'm told that the goal is unreachable before any draw, and only if it really is.
+6. No eligible route is left out of a plan, or counted twice.
+7. No call panics or runs forever, unless I pass a negative number of travelers.
 
 ## Other rules
-- If several things are wrong with the input, the first is reported: links in the order given, and for a plan the start, the goal, the tolerance and then reachability.
+- If several things are wrong with the input, the first is reported: for a network its size and then its links in the order given, and for a plan the start, the goal, the tolerance and then reachability.
+- A link whose chance at its node is below about 2^-62 is never drawn or loaded, though that chance is still reported.

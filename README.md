@@ -51,17 +51,26 @@ A route is *eligible* if each of its links leads closer to the goal, which means
 - On a grid of two-way links that all cost the same, every eligible route is a cheapest one, so the tolerance changes nothing. Vary the costs to get detours.
 
 ## What's proved
-- A draw always ends, and never panics. Its route goes from the start to the goal along your links, is eligible, and visits no node twice. The route's nodes and cost are those of its links.
-- The distances that decide which links lead closer are the true least costs.
-- The probability that a route carries depends only on its cost, so eligible routes of equal cost carry exactly the same one. That they're drawn that often is only tested.
-- In a crowd's loads, everyone leaves the start and reaches the goal, and arrivals equal departures at every other node. No load is negative, and only links that lead closer have one.
+- Making a network or a plan, and each of a plan's calls above, always ends and never panics, apart from a negative number of travelers. That holds for bad input too, which is refused, but not if memory runs out.
+- A drawn route goes from the start to the goal along your links, is eligible, and visits no node twice. Its nodes and cost are those of its links. At a tolerance of 0, it's a cheapest route.
+- The distances that decide which links lead closer are the true least costs. Some path costs exactly a plan's `least_cost`, and none costs less.
+- At each node that a route can get to, a plan keeps every link that leads closer, and keeps it once. So no eligible route is left out. That a link which is kept gets its due chance is only tested.
+- The probability that a route carries depends only on its cost, so eligible routes of equal cost carry exactly the same one. A cheaper route never has a lower `log_probability`, and none is above 0. That `probability` keeps that order, and that routes are drawn that often, is only tested.
+- A link's chance is from 0 to 1, and its expected traffic is from 0 to the whole crowd, so neither is ever NaN. Both are 0 unless the link leads closer.
+- In a crowd's loads, everyone leaves the start and reaches the goal, and arrivals equal departures at every other node. No load is negative or larger than the crowd, and only links that lead closer have one.
 - A goal is reported as unreachable only if no path at all leads to it. Such a goal never gets a plan, so nothing can be drawn for it.
-- A network is refused exactly when it breaks the limits above, or its number of nodes or links isn't from 0 to 2^30. `route_along` accepts exactly the eligible routes.
+- A network is refused exactly when it breaks the limits above, or its number of nodes or links isn't from 0 to 2^30. A link that's reported is the first bad one. `route_along` accepts exactly the eligible routes.
 
-Apart from the first, these are about calls that return: that making a network, a plan or its loads doesn't panic is only tested. The proofs rely on the claims of Stet's `graph` and `random` packages.
+The proofs rely on the claims of Stet's standard library, and of its `graph` and `random` packages. They stop at `exp` and `ln`, whose values the prover can't follow, so src/logarithms.stet holds those to their ranges. That this never changes a value is tested.
+
+The only check that's left to run time is that a number of travelers isn't negative.
 
 ## What's only tested
-The values of the probabilities, link chances and expected traffic, how often each route is drawn, and how near the loads are to the expected traffic. The tests compare them with a model that lists every route of a small network, and with the binomial formula on a grid that has 10^359 routes. Each plan also checks, as it's made, that every node on the way has a link with some chance of being taken.
+The values of the probabilities, link chances and expected traffic, how often each route is drawn, and how near the loads are to the expected traffic. The tests compare them with:
+- A model that lists every route of a small network, for every start and goal, with costs up to the largest allowed and tolerances from 0 to infinity. Even a tiny probability or chance has to match to 10 digits.
+- The formula itself, for detours from 1 to over 2^32.
+- Each other, in a city of 400 corners whose costs are in centimeters.
+- The binomial formula, on a grid that has 10^359 routes.
 
 ## Speed
 Making a plan searches the whole network once, even for a short trip, so keep a plan and draw from it many times. A draw only visits its own route, and loads take no longer for a larger crowd. bench/main.stet times a grid of a million nodes and four million links, in about 300 MB:
