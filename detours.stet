@@ -5,11 +5,11 @@ pub module
 part src/crowd
 
 import random { Rng }
-import ./src/fork { Fork, max_log_weight }
+import ./src/fork { Fork }
 import ./src/network { Distance, are_least_costs, distances_to, max_cost, max_count }
 import ./src/paths { cost_of, distance_has_a_path, has_path_of_cost, leads, no_path_is_a_shortcut }
 import ./src/weights {
-  is_nearest_first, is_way_on, keeps_every_way_on, leads_closer, log_weight_of,
+  is_in_range, is_nearest_first, is_way_on, keeps_every_way_on, leads_closer, log_weight_of,
   longer_detour_weighs_no_more, nodes_on_the_way, rank, takes_no_detour, weigh,
 }
 
@@ -71,8 +71,7 @@ pub type Plan {
     }
   }
 
-  // The routes from any node weigh at least as much as the cheapest of them, whose weight is 1.
-  claim @tolerance >= 0.0 and every fork in @forks { 0.0 <= fork.log_weight <= max_log_weight }
+  claim @tolerance >= 0.0 and every fork in @forks { is_in_range(fork) }
 
   // Wherever a route may go, no link that leads closer is left out, or kept twice.
   claim every node, fork in @forks {
@@ -289,7 +288,7 @@ fn Plan.describe(self, take path: List<Int>) -> Route {
 // This is worked out from the cost, and not from the chance of each step, so that routes of equal
 // cost don't differ even by rounding.
 fn Plan.log_probability_at(self, cost: Int) -> F64 {
-  log_weight_of(cost - @least_cost, @tolerance) - @forks[@start].log_weight
+  log_weight_of(cost - @least_cost, @tolerance) - @forks[@start].log_weight_in(0.0)
 }
 
 // No eligible route is lost: each of its links is a branch of the fork that it leaves.

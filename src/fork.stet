@@ -1,7 +1,9 @@
 // The choice that a traveler has at one node.
 //
 // Weights are kept as logarithms, since they count routes, and a grid of 600 by 600 already has
-// more of those than a float can hold.
+// more of those than a float can hold. A large logarithm has few digits after its point, and would
+// lose some more at every fork of a long route. So each fork measures its weights in a unit of its
+// own. The unit's logarithm is a whole number, which is exact, and what's left to round is small.
 //
 // Choices are made by a lottery with whole tickets, which the branches hold in proportion to their
 // chances. Every ticket belongs to a branch, so rounding can't leave a traveler with nowhere to go.
@@ -25,9 +27,12 @@ pub data Exit { link: Size, log_weight: F64 }
 // where those of the branch before it end.
 pub data Branch { link: Size, chance: F64, tickets_end: Int }
 
-// The weight is the total for all the routes from this node to the goal.
-pub type Fork { pub readonly branches: List<Branch>, pub readonly log_weight: F64 }
-  where branches.is_empty() or branches[branches.size - 1].tickets_end > 0
+// The weight is the total for all the routes from this node to the goal, in the fork's unit.
+pub type Fork {
+  pub readonly branches: List<Branch>,
+  pub readonly log_unit: F64,
+  pub readonly log_weight: F64,
+} where branches.is_empty() or branches[branches.size - 1].tickets_end > 0
   claim every i, branch in @branches { tickets_start(@branches, i) <= branch.tickets_end }
   claim every branch in @branches { 0.0 <= branch.chance <= 1.0 }
 
@@ -39,10 +44,13 @@ spec fn tickets_start(branches: [Branch], at: Int) -> Int {
 pub fn Fork.end() -> Fork {
   claim result.is_end()
 
-  Fork { branches: [], log_weight: 0.0 }
+  Fork { branches: [], log_unit: 0.0, log_weight: 0.0 }
 }
 
 pub fn Fork.is_end(self) -> Bool { @branches.is_empty() }
+
+// The fork's weight in another unit. The units are subtracted first, since that's exact.
+pub fn Fork.log_weight_in(self, log_unit: F64) -> F64 { (@log_unit - log_unit) + @log_weight }
 
 pub spec fn Fork.has_link(self, number: Int) -> Bool {
   any branch in @branches { branch.link == number }
@@ -53,14 +61,15 @@ pub spec fn Fork.may_take(self, at: Int) -> Bool {
   0 <= at < @branches.size and tickets_start(@branches, at) < @branches[at].tickets_end
 }
 
-// Gives each exit a chance in proportion to its weight. At least one weight has to be above 0.
-pub fn Fork.new(exits: [Exit]) -> Fork {
+// Gives each exit a chance in proportion to its weight. The weights are in the given unit, and at
+// least one has to be above 0.
+pub fn Fork.new(exits: [Exit], log_unit: F64) -> Fork {
   require not exits.is_empty()
   proved require exits.size <= max_count
   proved require every exit in exits { exit.log_weight <= max_log_weight }
   proved require any exit in exits { exit.log_weight >= -max_log_weight }
   claim never panics
-  claim result.branches.size == exits.size
+  claim result.branches.size == exits.size and identical(result.log_unit, log_unit)
   claim every i, branch in result.branches { branch.link == exits[i].link }
   claim every i, exit in exits {
     if exit.log_weight == -F64.infinity() { not result.may_take(i) }
@@ -106,10 +115,10 @@ pub fn Fork.new(exits: [Exit]) -> Fork {
     branches.push(Branch { link: exit.link, chance, tickets_end })
   }
 
-  Fork { branches, log_weight: heaviest + log_of_total(total) }
+  Fork { branches, log_unit, log_weight: heaviest + log_of_total(total) }
 }
 
-fn heaviest_of(exits: [Exit]) -> F64 {
+pub fn heaviest_of(exits: [Exit]) -> F64 {
   proved require every exit in exits { not exit.log_weight.is_nan() }
   claim every exit in exits { exit.log_weight <= result }
   claim exits.is_empty() or any exit in exits { exit.log_weight == result }

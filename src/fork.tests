@@ -3,7 +3,8 @@ fn fork_of(log_weights: [F64]) -> Fork {
   require log_weights.all(log_weight => log_weight <= max_log_weight)
   require log_weights.any(log_weight => log_weight >= -max_log_weight)
 
-  Fork.new(List.filled_by(log_weights.size, link => Exit { link, log_weight: log_weights[link] }))
+  exits = List.filled_by(log_weights.size, link => Exit { link, log_weight: log_weights[link] })
+  Fork.new(exits, log_unit: 0.0)
 }
 
 test "chances follow the weights, however large or small those are" {
@@ -41,7 +42,7 @@ test "over all offsets, a branch gets its exact share, and is never a whole trav
     branches.push(Branch { link, chance: 0.0, tickets_end: total })
   }
 
-  fork = Fork { branches, log_weight: 0.0 }
+  fork = Fork { branches, log_unit: 0.0, log_weight: 0.0 }
   splits = List.filled_by(total, offset => fork.split_from(travelers, offset))
   for i, count in tickets {
     exact = Int(travelers) * count

@@ -5,7 +5,7 @@
 
 part lemmas/limits
 
-import ./fork { Exit, Fork, max_log_weight }
+import ./fork { Exit, Fork, heaviest_of, max_log_weight }
 import ./logarithms { max_log_total }
 import ./network { Distance, Link, are_least_costs, is_cheapest_way_on, is_no_shortcut, max_count }
 
@@ -105,7 +105,7 @@ pub fn weigh(links: [Link], distances: [Distance?], order: [Size], tolerance: F6
 
   claim never panics
   claim result.size == distances.size
-  claim every fork in result { 0.0 <= fork.log_weight <= max_log_weight }
+  claim every fork in result { is_in_range(fork) }
   claim every node, fork in result { fork.is_end() != order.has(node) }
   claim every node, fork in result {
     every branch in fork.branches { is_way_on(links, distances, node, branch.link) }
@@ -122,8 +122,7 @@ pub fn weigh(links: [Link], distances: [Distance?], order: [Size], tolerance: F6
   ways_on = ways_on_from_each_node(links, distances)
   var forks = List.filled(distances.size, Fork.end())
   for at, node in order {
-    // A node's routes weigh at least as much as its cheapest, and too little to overflow.
-    invariant every fork in forks { 0.0 <= fork.log_weight <= log_weight_limit(at) }
+    invariant every fork in forks { is_in_range(fork) and fork.log_unit <= log_unit_limit(at) }
 
     proof limit_leaves_room(at)
     forks[node] = fork_among(ways_on[node], links, distances, forks, tolerance)
@@ -150,31 +149,40 @@ fn fork_among(
   }
 
   proved require any number in numbers { is_cheapest_way_on(links[number], distances) }
-  proved require every fork in forks { 0.0 <= fork.log_weight <= max_log_weight }
+  proved require every fork in forks { is_in_range(fork) and fork.log_unit <= max_log_unit }
   claim never panics
   claim result.branches.size == numbers.size
   claim every i, branch in result.branches { branch.link == numbers[i] }
   claim if tolerance == 0.0 { takes_no_detour(links, distances, result) }
-  claim 0.0 <= result.log_weight
-  claim any fork in forks { result.log_weight <= fork.log_weight + max_log_total }
+  claim is_in_range(result)
+  claim any fork in forks { result.log_unit <= fork.log_unit + max_unit_step }
 
-  exits = numbers.map(number => {
-    link = links[number]
-    Exit {
-      link: number,
-      log_weight: log_weight_of(detour_of(link, distances), tolerance) + forks[link.to].log_weight,
-    }
-  })
-
-  prove every i, exit in exits { exit.log_weight <= forks[links[numbers[i]].to].log_weight }
-  prove every i, number in numbers {
-    if is_cheapest_way_on(links[number], distances) { exits[i].log_weight >= 0.0 }
+  // A first, rough weighing finds a unit that's near the heaviest exit.
+  rough = exits_among(numbers, links, distances, forks, tolerance, log_unit: 0.0)
+  prove every i, exit in rough {
+    exit.log_weight <= forks[links[numbers[i]].to].log_unit + max_unit_step
+      and exit.log_weight <= max_log_weight
+      and if is_cheapest_way_on(links[numbers[i]], distances) { exit.log_weight >= 0.0 }
+  } by {
+    rough_weight_is_in_range(
+      log_weight_of(detour_of(links[numbers[i]], distances), tolerance),
+      forks[links[numbers[i]].to],
+    )
   }
 
+  heaviest = heaviest_of(rough)
+  prove 0.0 <= heaviest <= max_log_weight
+  log_unit = heaviest.floor()
+  proof floor_is_near(heaviest)
+  exits = exits_among(numbers, links, distances, forks, tolerance, log_unit)
   prove every i, exit in exits {
-    exit.log_weight + max_log_total <= forks[links[numbers[i]].to].log_weight + max_log_total
+    exit.log_weight <= 1.5 and if rough[i].log_weight == heaviest { exit.log_weight >= -0.5 }
   } by {
-    adding_keeps_order(exit.log_weight, forks[links[numbers[i]].to].log_weight)
+    weight_is_near_its_unit(
+      log_weight_of(detour_of(links[numbers[i]], distances), tolerance),
+      forks[links[numbers[i]].to],
+      log_unit,
+    )
   }
 
   prove every i, number in numbers {
@@ -183,7 +191,44 @@ fn fork_among(
     }
   }
 
-  Fork.new(exits)
+  prove every i, number in numbers {
+    if log_unit == 0.0 and is_cheapest_way_on(links[number], distances) {
+      exits[i].log_weight >= 0.0
+    }
+  }
+
+  Fork.new(exits, log_unit)
+}
+
+fn exits_among(
+  numbers: [Size],
+  links: [Link],
+  distances: [Distance?],
+  forks: [Fork],
+  tolerance: F64,
+  log_unit: F64,
+) -> List<Exit> {
+  proved require every link in links {
+    link.is_valid(distances.size) and is_no_shortcut(link, distances)
+  }
+
+  proved require every number in numbers {
+    number < links.size and leads_closer(links[number], distances)
+  }
+
+  numbers.map(number => {
+    link = links[number]
+    onward = forks[link.to].log_weight_in(log_unit)
+    Exit { link: number, log_weight: log_weight_of(detour_of(link, distances), tolerance) + onward }
+  })
+}
+
+// The fork's weight is near its unit, so it's finely rounded. And its routes weigh at least as much
+// as the cheapest of them, whose weight is 1.
+pub spec fn is_in_range(fork: Fork) -> Bool {
+  -1.0 <= fork.log_weight <= max_log_total + 2.0
+    and fork.log_unit >= 0.0
+    and fork.log_weight_in(0.0) >= 0.0
 }
 
 // What taking this link adds to the least that a route can cost.

@@ -2,23 +2,50 @@
 
 part of weights
 
-// Each fork adds at most `max_log_total` to the heaviest before it. The rest is for rounding.
-spec fn log_weight_limit(steps: Int) -> F64 {
-  if 0 <= steps <= max_count { F64(steps) * (max_log_total + 1.0) } else { 0.0 }
+// A fork's unit is no more than the weight of a fork that it leads to. The rest is for rounding.
+const max_unit_step = max_log_total + 3.0
+const max_log_unit = max_log_weight / 2.0
+
+spec fn log_unit_limit(steps: Int) -> F64 {
+  if 0 <= steps <= max_count { F64(steps) * (max_unit_step + 1.0) } else { 0.0 }
 }
 
 proof fn limit_leaves_room(steps: Int) {
   require 0 <= steps < max_count
-  claim log_weight_limit(steps) <= max_log_weight
-  claim log_weight_limit(steps) <= log_weight_limit(steps + 1)
+  claim log_unit_limit(steps) <= max_log_unit
+  claim log_unit_limit(steps) <= log_unit_limit(steps + 1)
   claim every x: F64 {
-    if 0.0 <= x <= log_weight_limit(steps) { x + max_log_total <= log_weight_limit(steps + 1) }
+    if 0.0 <= x <= log_unit_limit(steps) { x + max_unit_step <= log_unit_limit(steps + 1) }
   }
 }
 
-proof fn adding_keeps_order(low: F64, high: F64) {
-  require low <= high
-  claim low + max_log_total <= high + max_log_total
+// In these two, `step` is the log weight of a link, and `next` is the fork that it leads to.
+proof fn rough_weight_is_in_range(step: F64, next: Fork) {
+  require step <= 0.0, is_in_range(next), next.log_unit <= max_log_unit
+  claim step + next.log_weight_in(0.0) <= next.log_unit + max_unit_step <= max_log_weight
+
+  prove step + next.log_weight_in(0.0) <= next.log_weight_in(0.0)
+  prove next.log_weight_in(0.0) <= next.log_unit + max_unit_step
+}
+
+proof fn weight_is_near_its_unit(step: F64, next: Fork, log_unit: F64) {
+  require step <= 0.0, is_in_range(next), next.log_unit <= max_log_unit
+  require 0.0 <= log_unit <= max_log_weight
+
+  spec rough = step + next.log_weight_in(0.0)
+  claim if rough <= log_unit + 1.0 { step + next.log_weight_in(log_unit) <= 1.5 } by {
+    cases step < -1e13
+  }
+
+  claim if rough >= log_unit { step + next.log_weight_in(log_unit) >= -0.5 } by {
+    cases step < -1e13
+  }
+}
+
+proof fn floor_is_near(x: F64) {
+  require 0.0 <= x <= max_log_weight
+  claim x.floor() <= x <= x.floor() + 1.0
+  claim x.floor() == 0.0 or x.floor() >= 1.0
 }
 
 proof fn dividing_keeps_order(low: F64, high: F64, divisor: F64) {
