@@ -54,6 +54,29 @@ test "even a small crowd's loads average to the expected traffic" {
   }
 }
 
+test "a share of far less than one traveler is rounded up as often as it should be" {
+  rare = each(0..3)
+  travelers = each(1, 10)
+  lanes = List.filled_by(3, link => (1, 0, if link == rare { 6 } else { 1 }))
+  plan = Plan.new(network_of(2, lanes), 1, 0, 1.0)
+  var rng = random.new(1), total = 0
+  for _ in 0..100_000 { total += plan.loads(travelers, edit rng)[rare] }
+
+  expect model.is_plausible(total, 100_000, F64(travelers) / (1.0 + 2.0 * 5.0.exp()))
+}
+
+// The chances go from 2e-9 to below the smallest that can be drawn.
+test "a very rare link gets its share of a crowd that's large enough" {
+  detour = each(20..=45)
+  plan = Plan.new(network_of(2, [(1, 0, 1), (1, 0, 1 + detour)]), 1, 0, 1.0)
+  var rng = random.new(1)
+  crowd = 1 << 60
+  expected = F64(crowd) / (1.0 + F64(detour).exp())
+
+  // Rounding the load accounts for one traveler, and rounding the chance to 2^-62 for a quarter.
+  expect F64(plan.loads(crowd, edit rng)[1]).is_near(expected, 1.25)
+}
+
 test "a crowd that divides evenly is divided exactly" (seed: Int) {
   var rng = random.new(seed)
   expect Plan.new(diamond(), 0, 3, 0.0).loads(100, edit rng) == [50, 50, 50, 50, 0, 0]
