@@ -10,6 +10,9 @@ pub data Link { from: Int, to: Int, cost: Int }
 pub const max_count = 1 << 30
 pub const max_cost = 0xffff_ffff
 
+// The claims below share these constants with the code, so this ties them to what's documented.
+claim max_count == 1_073_741_824 and max_cost == 4_294_967_295
+
 // A cheapest route has fewer links than the network has nodes.
 pub type Distance = Int where 0 <= it <= (max_count - 1) * max_cost
 
@@ -39,7 +42,11 @@ pub type Network {
   claim @costs.size == @links.size and every i, link in @links { @costs[i] == link.cost }
 
 pub spec fn Link.is_valid(self, node_count: Int) -> Bool {
-  0 <= @from < node_count and 0 <= @to < node_count and 1 <= @cost <= max_cost
+  @has_ends_among(node_count) and 1 <= @cost <= max_cost
+}
+
+spec fn Link.has_ends_among(self, node_count: Int) -> Bool {
+  0 <= @from < node_count and 0 <= @to < node_count
 }
 
 // Nodes are numbered from 0. Loops and parallel links are allowed.
@@ -54,11 +61,17 @@ pub fn Network.new(node_count: Int, take links: List<Link>) -> Network fails Net
     result.node_count == node_count and result.links.value == old links
   }
 
-  // The first link that's wrong is the one reported.
+  // The first link that's wrong is the one reported, and its cost is only blamed if its ends are
+  // good.
   spec first_bad = (old links).find_where(link => not link.is_valid(node_count))
   claim (fails :bad_size) == not (0 <= node_count <= max_count and (old links).size <= max_count)
-  claim if fails :bad_end(number) { first_bad == number }
-  claim if fails :bad_cost(number) { first_bad == number }
+  claim if fails :bad_end(number) {
+    first_bad == number and not (old links)[number].has_ends_among(node_count)
+  }
+
+  claim if fails :bad_cost(number) {
+    first_bad == number and (old links)[number].has_ends_among(node_count)
+  }
 
   if not (0 <= node_count <= max_count) or links.size > max_count { fail :bad_size }
   for number, link in links {
