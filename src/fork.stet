@@ -75,6 +75,11 @@ pub fn Fork.new(exits: [Exit], log_unit: F64) -> Fork {
     if exit.log_weight == -F64.infinity() { not result.may_take(i) }
   }
 
+  // What's drawn and loaded goes by the chances that are reported.
+  claim every i, branch in result.branches {
+    is_due(branch.tickets_end - tickets_start(result.branches, i), branch.chance)
+  }
+
   claim every exit in exits { exit.log_weight <= result.log_weight }
   claim any exit in exits { result.log_weight <= exit.log_weight + max_log_total }
 
@@ -99,6 +104,10 @@ pub fn Fork.new(exits: [Exit], log_unit: F64) -> Fork {
 
     invariant every done in 0..i {
       if weights[done] == 0.0 { branches[done].tickets_end == tickets_start(branches, done) }
+    }
+
+    invariant every done, branch in branches {
+      is_due(branch.tickets_end - tickets_start(branches, done), branch.chance)
     }
 
     // The tickets stay within rounding of the chances so far, so they can't overflow.
@@ -158,12 +167,17 @@ fn total_of(weights: [F64]) -> F64 {
 fn tickets_for(chance: F64) -> Int {
   proved require 0.0 <= chance <= 1.0
   claim never panics
-  claim 0 <= result <= 1 << 62
-  claim F64(result) <= chance * tickets_for_certainty
+  claim is_due(result, chance)
   claim if chance == 0.0 { result == 0 }
   claim if chance >= 1e-10 { result > 0 }
 
   (chance * tickets_for_certainty).to_int(low: 0) else panic("a chance is from 0 to 1")
+}
+
+// The tickets are the chance's share, rounded down. The margin is for this formula's own rounding.
+spec fn is_due(tickets: Int, chance: F64) -> Bool {
+  0 <= tickets <= 1 << 62
+    and F64(tickets) <= chance * tickets_for_certainty <= (F64(tickets) + 1.0) * (1.0 + 1e-15)
 }
 
 // Chooses a branch for one traveler.
