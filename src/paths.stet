@@ -58,7 +58,7 @@ pub proof fn distance_has_a_path(links: [Link], distances: [Int?], goal: Int, no
       }
     } by {
       link_goes_in_front(links, number, rest.path, goal)
-      path_is_one(links, [number] + rest.path, node, goal)
+      path_is_one(links, [number] + rest.path, node, goal)  // This is the promised path.
     }
   }
 }

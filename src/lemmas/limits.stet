@@ -25,7 +25,6 @@ proof fn rough_weight_is_in_range(step: F64, next: Fork) {
   claim step + next.log_weight_in(0.0) <= next.log_unit + max_unit_step <= max_log_weight
 
   prove step + next.log_weight_in(0.0) <= next.log_weight_in(0.0)
-  prove next.log_weight_in(0.0) <= next.log_unit + max_unit_step
 }
 
 proof fn weight_is_near_its_unit(step: F64, next: Fork, log_unit: F64) {
