@@ -226,8 +226,8 @@ pub fn Plan.expected_traffic(self, travelers: Travelers) -> List<F64> {
 }
 
 // For each link, a whole number of travelers that averages to its expected traffic. At each node,
-// those who arrive are shared among the links as fairly as whole numbers allow. The time that this
-// takes doesn't grow with the crowd.
+// those who arrive are shared among the links by their chances, and each share is rounded up or
+// down. Each link is visited at most once, however large the crowd.
 pub fn Plan.loads(self, travelers: Travelers, edit rng: Rng) -> List<Int> {
   claim terminates
   claim never panics
