@@ -2,15 +2,15 @@
 
 pub module
 
-part src/crowd
+part src/routing, src/crowd
 
 import random { Rng }
 import ./src/fork { Fork }
 import ./src/network { Distance, are_least_costs, distances_to, max_cost, max_count }
 import ./src/paths { cost_of, distance_has_a_path, has_path_of_cost, leads, no_path_is_a_shortcut }
 import ./src/weights {
-  is_in_range, is_nearest_first, is_way_on, keeps_every_way_on, leads_closer, log_weight_of,
-  longer_detour_weighs_no_more, nodes_on_the_way, rank, takes_no_detour, weigh,
+  distance_of, is_in_range, is_nearest_first, is_way_on, keeps_every_way_on, leads_closer,
+  log_weight_of, longer_detour_weighs_no_more, nodes_on_the_way, rank, takes_no_detour, weigh,
 }
 
 pub type Link = network.Link
@@ -49,39 +49,11 @@ pub type Plan {
   pub readonly goal: Size,
   pub readonly tolerance: F64,
   pub readonly least_cost: Int,
-  distances: List<Distance?>,
-  forks: List<Fork>,
-  order: List<Size>,  // The nodes that have branches, nearest to the goal first.
+  routing: Routing,
 }
-  claim @forks.size == @distances.size and @start < @forks.size and @goal < @forks.size
-  claim @forks.size <= max_count and every link in @links { link.is_valid(@forks.size) }
-  claim are_least_costs(@links, @distances, @goal) and @distances[@start] == @least_cost
-  claim is_nearest_first(@distances, @order) and @order.all_distinct(node => node)
-  claim every node in @order {
-    node < @forks.size and node != @goal and not @forks[node].is_end()
-  }
-  claim every node, fork in @forks { fork.is_end() or @order.has(node) }
-
-  // There's a way on from the start and from the end of every branch, until the goal.
-  claim @forks[@start].is_end() == (@start == @goal)
-  claim every node, fork in @forks {
-    every branch in fork.branches {
-      is_way_on(@links, @distances, node, branch.link)
-        and @forks[@links[branch.link].to].is_end() == (@links[branch.link].to == @goal)
-    }
-  }
-
-  claim @tolerance >= 0.0 and every fork in @forks { is_in_range(fork) }
-
-  // Wherever a route may go, no link that leads closer is left out, or kept twice.
-  claim every node, fork in @forks {
-    fork.is_end() or keeps_every_way_on(@links, @distances, node, fork)
-  }
-
-  // With no tolerance, a link that makes a detour is kept, but can't be drawn.
-  claim if @tolerance == 0.0 {
-    every fork in @forks { takes_no_detour(@links, @distances, fork) }
-  }
+  claim @links == @routing.links and @goal == @routing.goal
+  claim identical(@tolerance, @routing.tolerance)
+  claim @routing.serves(@start) and @routing.distances[@start] == @least_cost
 
 // The tolerance is a cost: each `tolerance` of extra cost makes a route e (about 2.7) times less
 // likely. At 0 only the cheapest routes are drawn, and at infinity all are equally likely.
@@ -132,9 +104,8 @@ pub fn Plan.new(map: Network, start: Int, goal: Int, tolerance: F64) -> Plan fai
 
   proof distance_has_a_path(map.links, distances, goal, start)
   least_cost = distances[start] else fail :unreachable
-  order = nodes_on_the_way(distances, start, goal)
-  forks = weigh(map.links, distances, order, tolerance)
-  Plan { links: map.links, start, goal, tolerance, least_cost, distances, forks, order }
+  routing = Routing.new(map, distances, start, goal, tolerance)
+  Plan { links: map.links, start, goal, tolerance, least_cost, routing }
 }
 
 // Draws a route. Each eligible route comes up with the probability that it carries.
@@ -145,22 +116,7 @@ pub fn Plan.draw(self, edit rng: Rng) -> Route {
   claim leads(@links, result.links, @start, @goal) and never_revisits(result.nodes)
   claim if @tolerance == 0.0 { result.cost == @least_cost }
 
-  var path = List<Int>(), node: Int = @start
-  while node != @goal {
-    invariant @is_begun(path) and node == @node_after(path, path.size)
-    invariant leads(@links, path, @start, node)
-    invariant if @tolerance == 0.0 {
-      cost_of(@links, path) + rank(@distances, node) == @least_cost
-    }
-
-    decreases @distances[node] else 0
-
-    number = @forks[node].pick(edit rng).link
-    path.push(number)
-    node = @links[number].to
-  }
-
-  @describe(path)
+  @routing.draw(@start, edit rng)
 }
 
 // Returns the route that takes these links, to see how likely it is. Returns none if they don't go
@@ -171,17 +127,7 @@ pub fn Plan.route_along(self, path: [Int]) -> Route? {
   claim (result is not none) == @is_eligible(path)
   claim if result is some(route) { route.links == path and @is_true_to_its_links(route) }
 
-  var node: Int = @start
-  for at, number in path {
-    invariant node == @node_after(path, at)
-    invariant every i in 0..at { is_way_on(@links, @distances, @node_after(path, i), path[i]) }
-
-    link = try @links.get(number)
-    if link.from != node or not leads_closer(link, @distances) { return none }
-    node = link.to
-  }
-
-  if node == @goal { @describe(copy path) } else { none }
+  @routing.route_along(@start, path)
 }
 
 // For each link, the chance that a drawn route uses it.
@@ -190,26 +136,9 @@ pub fn Plan.link_chances(self) -> List<F64> {
   claim never panics
   claim @are_chances(result)
 
-  var chances = List.filled(@links.size, 0.0), visits = List.filled(@forks.size, 0.0)
+  var visits = List.filled(@routing.forks.size, 0.0)
   visits[@start] = 1.0
-  for node in reverse @order {
-    invariant @are_chances(chances)
-      and visits.size == @forks.size
-      and every sum in visits { sum >= 0.0 }
-
-    // Where all the routes meet again, rounding can take the sum of their chances just past 1.
-    visit = min(visits[node], 1.0)
-    for branch in @forks[node].branches {
-      invariant @are_chances(chances)
-        and visits.size == @forks.size
-        and every sum in visits { sum >= 0.0 }
-
-      chances[branch.link] = visit * branch.chance
-      visits[@links[branch.link].to] += chances[branch.link]
-    }
-  }
-
-  chances
+  @routing.spread(visits, everyone: 1.0)
 }
 
 // For each link, how many of the travelers use it on average.
@@ -219,7 +148,7 @@ pub fn Plan.expected_traffic(self, travelers: Travelers) -> List<F64> {
   claim result.size == @links.size
   claim every number, traffic in result {
     0.0 <= traffic <= F64(travelers)
-      and (traffic == 0.0 or leads_closer(@links[number], @distances))
+      and (traffic == 0.0 or leads_closer(@links[number], @routing.distances))
   }
 
   @link_chances().map(chance => chance * F64(travelers))
@@ -232,69 +161,22 @@ pub fn Plan.loads(self, travelers: Travelers, edit rng: Rng) -> List<Int> {
   claim terminates
   claim never panics
   claim @only_loads_eligible_links(result) and every load in result { load <= travelers }
-  claim every node in 0..@forks.size {
+  claim every node in 0..@routing.forks.size {
     only_at(@start, node, travelers) + arrivals(@links, result, node)
       == departures(@links, result, node) + only_at(@goal, node, travelers)
   }
 
-  var loads = List.filled(@links.size, 0), waiting = List.filled(@forks.size, 0)
+  var waiting = List.filled(@routing.forks.size, 0)
   waiting[@start] = travelers
-
-  // The farthest node goes first, so that nobody arrives at a node after it has been emptied.
-  for at, node in reverse @order {
-    invariant @is_accounted_for(loads, waiting) and waiting.sum() == travelers
-    invariant every other, count in waiting {
-      count == 0 or other == @goal or @order[..at].has(other)
-    }
-
-    // Each link is loaded once, so no load is larger than the crowd.
-    invariant every number, load in loads {
-      load == 0 or (load <= travelers and @order[at..].has(@links[number].from))
-    }
-
-    if waiting[node] > 0 { @send_on(node, edit loads, edit waiting, edit rng) }
-  }
-
-  prove every other, count in waiting { other == @goal or count == 0 }
-  loads
-}
-
-fn Plan.describe(self, take path: List<Int>) -> Route {
-  proved require @is_eligible(path)
-  claim result.links == old path and @is_true_to_its_links(result) and never_revisits(result.nodes)
-
-  var nodes: List<Int> = [@start], cost = 0
-  for at, number in path {
-    invariant nodes.size == at + 1 and every i, node in nodes { node == @node_after(path, i) }
-
-    // Each node is nearer to the goal than all those before it, so it can't be one of them.
-    invariant every i in 0..at {
-      (@distances[nodes[i]] else 0) > (@distances[nodes[at]] else 0)
-    }
-
-    invariant 0 <= cost <= at * max_cost
-
-    // The cost can't overflow, as a route has no more nodes than the network does.
-    proof pigeonhole_in_range(nodes, node => node, 0, @forks.size)
-
-    nodes.push(@links[number].to)
-    cost += @links[number].cost
-  }
-
-  log_probability = @log_probability_at(cost)
-  Route { nodes, links: path, cost, probability: log_probability.exp(), log_probability }
-}
-
-// This is worked out from the cost, and not from the chance of each step, so that routes of equal
-// cost don't differ even by rounding.
-fn Plan.log_probability_at(self, cost: Int) -> F64 {
-  log_weight_of(cost - @least_cost, @tolerance) - @forks[@start].log_weight_in(0.0)
+  @routing.loads(waiting, edit rng)
 }
 
 // No eligible route is lost: each of its links is a branch of the fork that it leaves.
 pub proof fn every_eligible_route_is_kept(plan: Plan, path: [Int]) {
   require plan.is_eligible(path)
-  claim every at, number in path { plan.forks[plan.node_after(path, at)].has_link(number) }
+  claim every at, number in path {
+    plan.routing.forks[plan.routing.node_after(plan.start, path, at)].has_link(number)
+  }
 }
 
 // A cheaper route never carries a lower log probability, even after rounding, and none is above 0.
@@ -303,7 +185,7 @@ pub proof fn cheaper_is_never_less_likely(plan: Plan, cheap: Route, dear: Route)
   require plan.is_true_to_its_links(cheap), plan.is_true_to_its_links(dear), cheap.cost <= dear.cost
   claim dear.log_probability <= cheap.log_probability <= 0.0
 
-  no_path_is_a_shortcut(plan.links, plan.distances, cheap.links, plan.start, plan.goal)
+  no_path_is_a_shortcut(plan.links, plan.routing.distances, cheap.links, plan.start, plan.goal)
   longer_detour_weighs_no_more(
     cheap.cost - plan.least_cost,
     dear.cost - plan.least_cost,
@@ -311,30 +193,10 @@ pub proof fn cheaper_is_never_less_likely(plan: Plan, cheap: Route, dear: Route)
   )
 }
 
-// Each link leaves the node that the path has got to, and leads closer to the goal.
-spec fn Plan.is_begun(self, path: [Int]) -> Bool {
-  every i, number in path { is_way_on(@links, @distances, @node_after(path, i), number) }
-}
+pub spec fn Plan.is_eligible(self, path: [Int]) -> Bool { @routing.is_eligible(@start, path) }
 
-pub spec fn Plan.is_eligible(self, path: [Int]) -> Bool {
-  @is_begun(path) and @node_after(path, path.size) == @goal
-}
-
-spec fn Plan.node_after(self, path: [Int], steps: Int) -> Int {
-  if path.get(steps - 1) is some(number) and @links.get(number) is some(link) {
-    link.to
-  } else {
-    @start
-  }
-}
-
-// The route's nodes and cost are those of its links, and its probability depends only on its cost.
 pub spec fn Plan.is_true_to_its_links(self, route: Route) -> Bool {
-  route.nodes.size == route.links.size + 1
-    and (every i, node in route.nodes { node == @node_after(route.links, i) })
-    and route.cost == cost_of(@links, route.links)
-    and identical(route.log_probability, @log_probability_at(route.cost))
-    and identical(route.probability, route.log_probability.exp())
+  @routing.is_true_to_its_links(@start, route)
 }
 
 pub spec fn never_revisits(nodes: [Int]) -> Bool {
@@ -344,16 +206,10 @@ pub spec fn never_revisits(nodes: [Int]) -> Bool {
 }
 
 // Each is from 0 to 1, so none is NaN, and only a link that leads closer has any chance.
-pub spec fn Plan.are_chances(self, chances: [F64]) -> Bool {
-  chances.size == @links.size and every number, chance in chances {
-    chance == 0.0 or (0.0 < chance <= 1.0 and leads_closer(@links[number], @distances))
-  }
-}
+pub spec fn Plan.are_chances(self, chances: [F64]) -> Bool { @routing.is_traffic(chances, 1.0) }
 
 pub spec fn Plan.only_loads_eligible_links(self, loads: [Int]) -> Bool {
-  loads.size == @links.size and every number, load in loads {
-    load == 0 or (load > 0 and leads_closer(@links[number], @distances))
-  }
+  only_loads_closer(@links, @routing.distances, loads)
 }
 
 pub spec fn arrivals(links: [Link], loads: [Int], node: Int) -> Int {

@@ -297,6 +297,6 @@ fn ways_on_from_each_node(links: [Link], distances: [Distance?]) -> List<List<Si
   ways_on
 }
 
-fn distance_of(distances: [Distance?], node: Int) -> Distance {
+pub fn distance_of(distances: [Distance?], node: Int) -> Distance {
   distances[node] else panic("only nodes that can reach the goal are weighed")
 }

@@ -1,0 +1,180 @@
+// The forks on the way to one goal, and the routes through them. Nothing here depends on where a
+// trip starts, apart from how far out the forks have been weighed.
+
+part of detours
+
+type Routing {
+  links: Frozen<List<Link>>,
+  goal: Size,
+  tolerance: F64,
+  distances: List<Distance?>,
+  forks: List<Fork>,
+  order: List<Size>,  // The nodes that have branches, nearest to the goal first.
+}
+  claim @forks.size == @distances.size and @goal < @forks.size
+  claim @forks.size <= max_count and every link in @links { link.is_valid(@forks.size) }
+  claim are_least_costs(@links, @distances, @goal)
+  claim is_nearest_first(@distances, @order) and @order.all_distinct(node => node)
+  claim every node in @order {
+    node < @forks.size and node != @goal and not @forks[node].is_end()
+  }
+  claim every node, fork in @forks { fork.is_end() or @order.has(node) }
+
+  // There's a way on from the end of every branch, until the goal.
+  claim every node, fork in @forks {
+    every branch in fork.branches {
+      is_way_on(@links, @distances, node, branch.link)
+        and @forks[@links[branch.link].to].is_end() == (@links[branch.link].to == @goal)
+    }
+  }
+
+  claim @tolerance >= 0.0 and every fork in @forks { is_in_range(fork) }
+
+  // Wherever a route may go, no link that leads closer is left out, or kept twice.
+  claim every node, fork in @forks {
+    fork.is_end() or keeps_every_way_on(@links, @distances, node, fork)
+  }
+
+  // With no tolerance, a link that makes a detour is kept, but can't be drawn.
+  claim if @tolerance == 0.0 {
+    every fork in @forks { takes_no_detour(@links, @distances, fork) }
+  }
+
+// Weighs the forks that a route from the start might come to.
+fn Routing.new(
+  map: Network,
+  take distances: List<Distance?>,
+  start: Size,
+  goal: Size,
+  tolerance: F64,
+) -> Routing {
+  proved require distances.size == map.node_count and are_least_costs(map.links, distances, goal)
+  proved require start < map.node_count and tolerance >= 0.0
+  claim never panics
+  claim result.links == map.links and result.distances == old distances
+  claim result.goal == goal and identical(result.tolerance, tolerance)
+  claim if result.distances[start] is not none { result.serves(start) }
+
+  order = nodes_on_the_way(distances, start, goal)
+  forks = weigh(map.links, distances, order, tolerance)
+  Routing { links: map.links, goal, tolerance, distances, forks, order }
+}
+
+// The node is the goal, or there's a way on from it.
+spec fn Routing.serves(self, node: Int) -> Bool {
+  0 <= node < @forks.size
+    and @distances[node] is not none
+    and @forks[node].is_end() == (node == @goal)
+}
+
+fn Routing.draw(self, start: Size, edit rng: Rng) -> Route {
+  proved require @serves(start)
+  claim terminates
+  claim never panics
+  claim @is_eligible(start, result.links) and @is_true_to_its_links(start, result)
+  claim leads(@links, result.links, start, @goal) and never_revisits(result.nodes)
+  claim if @tolerance == 0.0 { @distances[start] == result.cost }
+
+  var path = List<Int>(), node: Int = start
+  while node != @goal {
+    invariant @is_begun(start, path) and node == @node_after(start, path, path.size)
+    invariant leads(@links, path, start, node)
+    invariant if @tolerance == 0.0 {
+      cost_of(@links, path) + rank(@distances, node) == rank(@distances, start)
+    }
+
+    decreases @distances[node] else 0
+
+    number = @forks[node].pick(edit rng).link
+    path.push(number)
+    node = @links[number].to
+  }
+
+  @describe(start, path)
+}
+
+fn Routing.route_along(self, start: Size, path: [Int]) -> Route? {
+  proved require @serves(start)
+  claim never panics
+  claim (result is not none) == @is_eligible(start, path)
+  claim if result is some(route) { route.links == path and @is_true_to_its_links(start, route) }
+
+  var node: Int = start
+  for at, number in path {
+    invariant node == @node_after(start, path, at)
+    invariant every i in 0..at {
+      is_way_on(@links, @distances, @node_after(start, path, i), path[i])
+    }
+
+    link = try @links.get(number)
+    if link.from != node or not leads_closer(link, @distances) { return none }
+    node = link.to
+  }
+
+  if node == @goal { @describe(start, copy path) } else { none }
+}
+
+fn Routing.describe(self, start: Size, take path: List<Int>) -> Route {
+  proved require @serves(start) and @is_eligible(start, path)
+  claim result.links == old path
+    and @is_true_to_its_links(start, result)
+    and never_revisits(result.nodes)
+
+  var nodes: List<Int> = [start], cost = 0
+  for at, number in path {
+    invariant nodes.size == at + 1
+      and every i, node in nodes { node == @node_after(start, path, i) }
+
+    // Each node is nearer to the goal than all those before it, so it can't be one of them.
+    invariant every i in 0..at {
+      (@distances[nodes[i]] else 0) > (@distances[nodes[at]] else 0)
+    }
+
+    invariant 0 <= cost <= at * max_cost
+
+    // The cost can't overflow, as a route has no more nodes than the network does.
+    proof pigeonhole_in_range(nodes, node => node, 0, @forks.size)
+
+    nodes.push(@links[number].to)
+    cost += @links[number].cost
+  }
+
+  log_probability = @log_probability_at(start, cost)
+  Route { nodes, links: path, cost, probability: log_probability.exp(), log_probability }
+}
+
+// This is worked out from the cost, and not from the chance of each step, so that routes of equal
+// cost don't differ even by rounding.
+fn Routing.log_probability_at(self, start: Size, cost: Int) -> F64 {
+  log_weight_of(cost - distance_of(@distances, start), @tolerance)
+    - @forks[start].log_weight_in(0.0)
+}
+
+// Each link leaves the node that the path has got to, and leads closer to the goal.
+spec fn Routing.is_begun(self, start: Size, path: [Int]) -> Bool {
+  every i, number in path {
+    is_way_on(@links, @distances, @node_after(start, path, i), number)
+  }
+}
+
+spec fn Routing.is_eligible(self, start: Size, path: [Int]) -> Bool {
+  @is_begun(start, path) and @node_after(start, path, path.size) == @goal
+}
+
+spec fn Routing.node_after(self, start: Size, path: [Int], steps: Int) -> Int {
+  if path.get(steps - 1) is some(number) and @links.get(number) is some(link) {
+    link.to
+  } else {
+    start
+  }
+}
+
+// The route's nodes and cost are those of its links, and its probability depends only on its cost.
+spec fn Routing.is_true_to_its_links(self, start: Size, route: Route) -> Bool {
+  @serves(start)
+    and route.nodes.size == route.links.size + 1
+    and (every i, node in route.nodes { node == @node_after(start, route.links, i) })
+    and route.cost == cost_of(@links, route.links)
+    and identical(route.log_probability, @log_probability_at(start, route.cost))
+    and identical(route.probability, route.log_probability.exp())
+}
