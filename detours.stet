@@ -2,12 +2,15 @@
 
 pub module
 
-part src/routing, src/crowd
+part src/routing, src/crowd, src/goal_plan
 
 import random { Rng }
 import ./src/fork { Fork }
 import ./src/network { Distance, are_least_costs, distances_to, max_cost, max_count }
-import ./src/paths { cost_of, distance_has_a_path, has_path_of_cost, leads, no_path_is_a_shortcut }
+import ./src/paths {
+  cost_of, distance_has_a_path, distance_is_least_cost, has_path_of_cost, is_least_cost, leads,
+  no_path_is_a_shortcut,
+}
 import ./src/weights {
   distance_of, is_in_range, is_nearest_first, is_way_on, keeps_every_way_on, leads_closer,
   log_weight_of, longer_detour_weighs_no_more, nodes_on_the_way, rank, takes_no_detour, weigh,
@@ -91,7 +94,7 @@ pub fn Plan.new(map: Network, start: Int, goal: Int, tolerance: F64) -> Plan fai
 
   if not map.has_node(start) { fail :bad_start }
   if not map.has_node(goal) { fail :bad_goal }
-  if tolerance.is_nan() or tolerance < 0.0 { fail :bad_tolerance }
+  if not is_tolerance(tolerance) { fail :bad_tolerance }
 
   distances = distances_to(map, goal)
   prove every path: List<Int> {
@@ -107,6 +110,9 @@ pub fn Plan.new(map: Network, start: Int, goal: Int, tolerance: F64) -> Plan fai
   routing = Routing.new(map, distances, start, goal, tolerance)
   Plan { links: map.links, start, goal, tolerance, least_cost, routing }
 }
+
+// NaN isn't one, since it fails every comparison.
+fn is_tolerance(tolerance: F64) -> Bool { tolerance >= 0.0 }
 
 // Draws a route. Each eligible route comes up with the probability that it carries.
 pub fn Plan.draw(self, edit rng: Rng) -> Route {

@@ -1,6 +1,8 @@
 // What the claims mean by a path, which is a list of link numbers, and by its cost.
 
-import ./network { Link, are_achieved, is_cheapest_way_on, is_no_shortcut, max_cost }
+import ./network {
+  Link, are_achieved, are_least_costs, is_cheapest_way_on, is_no_shortcut, max_cost,
+}
 
 // Each link of the path starts where the one before it ended.
 pub spec fn leads(links: [Link], path: [Int], from: Int, to: Int) -> Bool {
@@ -20,6 +22,30 @@ spec data Walk { path: List<Int> }
 pub spec fn has_path_of_cost(links: [Link], from: Int, to: Int, cost: Int) -> Bool {
   any walk: Walk {
     leads(links, walk.path, from, to) and cost_of(links, walk.path) == cost
+  }
+}
+
+// Some path has this cost and no path costs less. If the cost is none, there's no path at all.
+pub spec fn is_least_cost(links: [Link], from: Int, to: Int, cost: Int?) -> Bool {
+  (if cost is some(least) { has_path_of_cost(links, from, to, least) }) and every walk: Walk {
+    if leads(links, walk.path, from, to) {
+      cost is some(least) and least <= cost_of(links, walk.path)
+    }
+  }
+}
+
+pub proof fn distance_is_least_cost(links: [Link], distances: [Int?], goal: Int, node: Int) {
+  require are_least_costs(links, distances, goal), 0 <= node < distances.size
+  require every link in links { link.is_valid(distances.size) }
+  claim is_least_cost(links, node, goal, distances[node])
+
+  distance_has_a_path(links, distances, goal, node)
+  prove every walk: Walk {
+    if leads(links, walk.path, node, goal) {
+      distances[node] is some(least) and least <= cost_of(links, walk.path)
+    }
+  } by {
+    no_path_is_a_shortcut(links, distances, walk.path, node, goal)
   }
 }
 

@@ -40,20 +40,22 @@ type Routing {
     every fork in @forks { takes_no_detour(@links, @distances, fork) }
   }
 
-// Weighs the forks that a route from the start might come to.
+// Weighs the forks that a route from the start might come to, or all of them if there's no start.
 fn Routing.new(
   map: Network,
   take distances: List<Distance?>,
-  start: Size,
+  start: Size?,
   goal: Size,
   tolerance: F64,
 ) -> Routing {
   proved require distances.size == map.node_count and are_least_costs(map.links, distances, goal)
-  proved require start < map.node_count and tolerance >= 0.0
+  proved require tolerance >= 0.0
   claim never panics
   claim result.links == map.links and result.distances == old distances
   claim result.goal == goal and identical(result.tolerance, tolerance)
-  claim if result.distances[start] is not none { result.serves(start) }
+  claim every node, distance in result.distances {
+    if distance is not none and (start is none or start == node) { result.serves(node) }
+  }
 
   order = nodes_on_the_way(distances, start, goal)
   forks = weigh(map.links, distances, order, tolerance)

@@ -39,19 +39,19 @@ pub proof fn longer_detour_weighs_no_more(short: Int, long: Int, tolerance: F64)
   if short > 0 and tolerance > 0.0 { dividing_keeps_order(-F64(long), -F64(short), tolerance) }
 }
 
-// Whether a route from the start might have to choose a link at this node.
-pub fn is_on_the_way(distances: [Distance?], start: Size, goal: Size, node: Size) -> Bool {
-  require start < distances.size, node < distances.size
+// Whether a route from the start might have to choose a link at this node. If no start is given, a
+// route may begin anywhere.
+pub fn is_on_the_way(distances: [Distance?], start: Size?, goal: Size, node: Size) -> Bool {
+  require node < distances.size
 
-  node != goal
-    and distances[node] is some(rest)
-    and distances[start] is some(whole)
-    and (node == start or rest < whole)
+  rest = distances[node] else return false
+  if node == goal { return false }
+  first = start else return true
+  node == first or (distances.get(first) is some(some(whole)) and rest < whole)
 }
 
 // Those nodes, nearest to the goal first.
-pub fn nodes_on_the_way(distances: [Distance?], start: Size, goal: Size) -> List<Size> {
-  require start < distances.size
+pub fn nodes_on_the_way(distances: [Distance?], start: Size?, goal: Size) -> List<Size> {
   claim never panics
   claim every node in result {
     node < distances.size and is_on_the_way(distances, start, goal, node)

@@ -38,6 +38,12 @@ pub fn diamond() -> Network {
   network_of(4, [(0, 1, 2), (1, 3, 2), (0, 2, 2), (2, 3, 2), (0, 3, 6), (1, 2, 1)])
 }
 
+// From node 0 to node 3, links 0 and 1 cost 40, and links 2 and 3 cost 50. Link 4 comes in from
+// node 4, which nothing leads to, and link 5 goes back from node 3 to node 0. Node 5 has no links.
+pub fn village() -> Network {
+  network_of(6, [(0, 1, 20), (1, 3, 20), (0, 2, 25), (2, 3, 25), (4, 0, 10), (3, 0, 30)])
+}
+
 // A row of nodes, each joined to the next by two links that cost 1. It has 2^length routes.
 pub fn double_chain(length: Size) -> Network {
   Network.new(length + 1, List.filled_by(2 * length, i => Link {
@@ -75,6 +81,8 @@ pub fn Town.tolerance(self) -> F64 {
   }
 }
 
+pub fn Town.network(self) -> Network { Network.new(town_size, @links()) }
+
 pub fn Town.links(self) -> List<Link> {
   main_road = List.filled_by(town_size - 1, i => {
     Link { from: i, to: i + 1, cost: @main_road[i].at(@scale) }
@@ -89,7 +97,7 @@ pub data Trip { start: Int, goal: Int, plan: Plan, ways: List<model.Way> }
 // The trips from every node to every node that the model can reach from it.
 pub fn Town.trips(self) -> List<Trip> {
   links = @links()
-  network = Network.new(town_size, links)
+  network = @network()
   var trips = List<Trip>()
   for start in 0..town_size {
     for goal in 0..town_size {

@@ -1,0 +1,103 @@
+// One plan that serves every start, for travelers who share a goal.
+
+part of detours
+
+// The ways to one node from all the others, and how likely each is.
+pub type GoalPlan {
+  pub readonly links: Frozen<List<Link>>,
+  pub readonly node_count: Size,
+  pub readonly goal: Size,
+  pub readonly tolerance: F64,
+  routing: Routing,
+}
+  claim @links == @routing.links and @node_count == @routing.forks.size and @goal == @routing.goal
+  claim identical(@tolerance, @routing.tolerance)
+  claim every node, distance in @routing.distances { distance is none or @routing.serves(node) }
+
+// The tolerance means what it does in `Plan.new`. Only this call searches the network.
+pub fn GoalPlan.new(map: Network, goal: Int, tolerance: F64) -> GoalPlan fails PlanError {
+  claim terminates
+  claim never panics
+  claim succeeds == (0 <= goal < map.node_count and tolerance >= 0.0)
+  claim (fails :bad_goal) == not (0 <= goal < map.node_count)
+  claim succeeds or fails :bad_goal or fails :bad_tolerance
+  claim if succeeds {
+    result.links == map.links
+      and result.node_count == map.node_count
+      and result.goal == goal
+      and identical(result.tolerance, tolerance)
+  }
+
+  if not map.has_node(goal) { fail :bad_goal }
+  if not is_tolerance(tolerance) { fail :bad_tolerance }
+
+  routing = Routing.new(map, distances_to(map, goal), none, goal, tolerance)
+  GoalPlan { links: map.links, node_count: map.node_count, goal, tolerance, routing }
+}
+
+// The cost of a cheapest route. Like each call that takes a start, this fails with `:bad_start` if
+// the start is missing, and with `:unreachable` if no path leads from it to the goal.
+pub fn GoalPlan.least_cost(self, start: Int) -> Int fails PlanError {
+  claim terminates
+  claim never panics
+  claim succeeds == @serves(start)
+  claim succeeds or fails :bad_start or fails :unreachable
+  claim (fails :bad_start) == not (0 <= start < @node_count)
+  claim if succeeds { is_least_cost(@links, start, @goal, result) }
+  claim if fails :unreachable { is_least_cost(@links, start, @goal, none) }
+
+  distance_of(@routing.distances, @checked(start))
+}
+
+// Draws the route that a plan for this one trip would draw.
+pub fn GoalPlan.draw(self, start: Int, edit rng: Rng) -> Route fails PlanError {
+  claim terminates
+  claim never panics
+  claim succeeds == @serves(start)
+  claim if fails { identical(rng, old rng) }
+  claim if succeeds {
+    @is_eligible(start, result.links)
+      and @is_true_to_its_links(start, result)
+      and leads(@links, result.links, start, @goal)
+      and never_revisits(result.nodes)
+  }
+
+  claim if succeeds and @tolerance == 0.0 { result.cost == @least_cost(start) }
+
+  @routing.draw(@checked(start), edit rng)
+}
+
+// Returns the route that takes these links, or none if they aren't an eligible one from the start.
+pub fn GoalPlan.route_along(self, start: Int, path: [Int]) -> Route? fails PlanError {
+  claim terminates
+  claim never panics
+  claim succeeds == @serves(start)
+  claim if succeeds { (result is not none) == @is_eligible(start, path) }
+  claim if succeeds and result is some(route) {
+    route.links == path and @is_true_to_its_links(start, route)
+  }
+
+  @routing.route_along(@checked(start), path)
+}
+
+fn GoalPlan.checked(self, start: Int) -> Size fails PlanError {
+  claim succeeds == @serves(start)
+  claim if succeeds { result == start }
+  claim succeeds or fails :bad_start or fails :unreachable
+  claim (fails :bad_start) == not (0 <= start < @node_count)
+
+  if not (0 <= start < @node_count) { fail :bad_start }
+  if @routing.distances[start] is none { fail :unreachable }
+  start
+}
+
+// The start is a node that can reach the goal.
+pub spec fn GoalPlan.serves(self, start: Int) -> Bool { @routing.serves(start) }
+
+pub spec fn GoalPlan.is_eligible(self, start: Int, path: [Int]) -> Bool {
+  @serves(start) and @routing.is_eligible(start, path)
+}
+
+pub spec fn GoalPlan.is_true_to_its_links(self, start: Int, route: Route) -> Bool {
+  @serves(start) and @routing.is_true_to_its_links(start, route)
+}
