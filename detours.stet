@@ -12,8 +12,9 @@ import ./src/paths {
   no_path_is_a_shortcut,
 }
 import ./src/weights {
-  distance_of, is_in_range, is_nearest_first, is_way_on, keeps_every_way_on, leads_closer,
-  log_weight_of, longer_detour_weighs_no_more, nodes_on_the_way, rank, takes_no_detour, weigh,
+  detour_of, distance_of, is_in_range, is_nearest_first, is_way_on, keeps_every_way_on,
+  leads_closer, log_weight_of, longer_detour_weighs_no_more, nodes_on_the_way, rank,
+  takes_no_detour, weigh,
 }
 
 pub type Link = network.Link

@@ -9,9 +9,10 @@ pub type GoalPlan {
   pub readonly goal: Size,
   pub readonly tolerance: F64,
   routing: Routing,
+  average_detours: List<F64>,
 }
   claim @links == @routing.links and @node_count == @routing.forks.size and @goal == @routing.goal
-  claim identical(@tolerance, @routing.tolerance)
+  claim identical(@tolerance, @routing.tolerance) and @average_detours.size == @node_count
   claim every node, distance in @routing.distances { distance is none or @routing.serves(node) }
 
 // The tolerance means what it does in `Plan.new`. Only this call searches the network.
@@ -32,7 +33,15 @@ pub fn GoalPlan.new(map: Network, goal: Int, tolerance: F64) -> GoalPlan fails P
   if not is_tolerance(tolerance) { fail :bad_tolerance }
 
   routing = Routing.new(map, distances_to(map, goal), none, goal, tolerance)
-  GoalPlan { links: map.links, node_count: map.node_count, goal, tolerance, routing }
+  average_detours = routing.average_detours()
+  GoalPlan {
+    links: map.links,
+    node_count: map.node_count,
+    goal,
+    tolerance,
+    routing,
+    average_detours,
+  }
 }
 
 // The cost of a cheapest route. Like each call that takes a start, this fails with `:bad_start` if
@@ -47,6 +56,15 @@ pub fn GoalPlan.least_cost(self, start: Int) -> Int fails PlanError {
   claim if fails :unreachable { is_least_cost(@links, start, @goal, none) }
 
   distance_of(@routing.distances, @checked(start))
+}
+
+// Each route's cost, weighted by its probability.
+pub fn GoalPlan.average_cost(self, start: Int) -> F64 fails PlanError {
+  claim terminates
+  claim never panics
+  claim succeeds == @serves(start)
+
+  F64(@least_cost(start)) + @average_detours[start]
 }
 
 // Draws the route that a plan for this one trip would draw.

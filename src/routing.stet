@@ -116,6 +116,23 @@ fn Routing.route_along(self, start: Size, path: [Int]) -> Route? {
   if node == @goal { @describe(start, copy path) } else { none }
 }
 
+// For each node, what its routes cost above the least, on average. Averaging just the detours keeps
+// rounding from touching the rest of the cost.
+fn Routing.average_detours(self) -> List<F64> {
+  claim never panics
+  claim result.size == @forks.size
+
+  var averages = List.filled(@forks.size, 0.0)
+  for node in @order {
+    for branch in @forks[node].branches {
+      link = @links[branch.link]
+      averages[node] += branch.chance * (F64(detour_of(link, @distances)) + averages[link.to])
+    }
+  }
+
+  averages
+}
+
 fn Routing.describe(self, start: Size, take path: List<Int>) -> Route {
   proved require @serves(start) and @is_eligible(start, path)
   claim result.links == old path

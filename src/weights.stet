@@ -232,7 +232,7 @@ pub spec fn is_in_range(fork: Fork) -> Bool {
 }
 
 // What taking this link adds to the least that a route can cost.
-fn detour_of(link: Link, distances: [Distance?]) -> Int {
+pub fn detour_of(link: Link, distances: [Distance?]) -> Int {
   proved require link.is_valid(distances.size)
     and is_no_shortcut(link, distances)
     and leads_closer(link, distances)

@@ -1,6 +1,6 @@
 import detours { GoalPlan, Link, Network, Plan, Route }
 import random
-import ./maps { Node, Town, grid, town_size, village }
+import ./maps { Node, Town, double_chain, grid, town_size, village }
 import ./model
 
 fn route(plan: GoalPlan, start: Int, path: [Int]) -> Route {
@@ -9,7 +9,7 @@ fn route(plan: GoalPlan, start: Int, path: [Int]) -> Route {
 
 test "one plan has the routes from every start" {
   plan = GoalPlan.new(village(), 3, 10.0)
-  expect plan.least_cost(4) == 50
+  expect plan.least_cost(4) == 50 and plan.average_cost(4).to_fixed(3) == "52.689"
   expect route(plan, 4, [4, 0, 1]).probability.to_fixed(3) == "0.731"
   expect route(plan, 4, [4, 2, 3]).probability.to_fixed(3) == "0.269"
   expect route(plan, 2, [3]).probability == 1.0
@@ -32,10 +32,12 @@ test "a start that's missing or cut off is reported before any draw, and others 
   var rng = random.new(1), untouched = random.new(1)
   missing = each(6, -1, Int.max_value(), Int.min_value())
   expect plan.least_cost(missing) fails :bad_start
+  expect plan.average_cost(missing) fails :bad_start
   expect plan.draw(missing, edit rng) fails :bad_start
   expect plan.route_along(missing, []) fails :bad_start
 
   expect plan.least_cost(5) fails :unreachable
+  expect plan.average_cost(5) fails :unreachable
   expect plan.draw(5, edit rng) fails :unreachable
   expect plan.route_along(5, [1]) fails :unreachable
 
@@ -53,6 +55,26 @@ test "each start has the model's least cost, or is unreachable" (town: Town, goa
       expect plan.least_cost(start) fails :unreachable
     }
   }
+}
+
+test "each start has the model's average cost, which is never below its least" (town: Town) {
+  for trip in town.trips() {
+    average = GoalPlan.new(town.network(), trip.goal, town.tolerance()).average_cost(trip.start)
+    expect model.has_same_digits(average, model.average_cost(trip.ways))
+    expect average >= F64(trip.plan.least_cost)
+    if town.tolerance() == 0.0 { expect average == F64(trip.plan.least_cost) }
+  }
+}
+
+// Each pair of lanes costs 1 and 4, and the choices between them are independent.
+test "an average cost doesn't need the routes to be listed" {
+  length = 20_000
+  lanes = double_chain(length).links
+  road = List.filled_by(lanes.size, i => Link { ..lanes[i], cost: 1 + 3 * (i % 2) })
+  plan = GoalPlan.new(Network.new(length + 1, road), length, 2.0)
+  start = each(0, 777, length - 1)
+  per_fork = 1.0 + 3.0 / (1.0 + 1.5.exp())
+  expect model.has_same_digits(plan.average_cost(start), F64(length - start) * per_fork)
 }
 
 type LinkNumber = Int where -1 <= it < 12

@@ -63,6 +63,14 @@ pub fn chance_of(link: Int, routes: [Way]) -> F64 {
   chance
 }
 
+// Each route's cost, weighted by its probability.
+pub fn average_cost(routes: [Way]) -> F64 {
+  var average = 0.0
+  for way in routes { average += way.probability * F64(way.cost) }
+
+  average
+}
+
 // Whether a chance has the model's first 10 digits, however small it is. Below 1e-300, floats begin
 // to run out of digits.
 pub fn has_same_digits(found: F64, expected: F64) -> Bool {
