@@ -11,6 +11,10 @@ import ./src/paths {
   cost_of, distance_has_a_path, distance_is_least_cost, has_path_of_cost, is_least_cost, leads,
   no_path_is_a_shortcut,
 }
+import ./src/rows {
+  are_good_rows, can_be_served, check_reachable, check_rows, explains, gather, starting_at,
+  travelers_in,
+}
 import ./src/weights {
   detour_of, distance_of, is_in_range, is_nearest_first, is_way_on, keeps_every_way_on,
   leads_closer, log_weight_of, longer_detour_weighs_no_more, nodes_on_the_way, rank,
@@ -20,6 +24,9 @@ import ./src/weights {
 pub type Link = network.Link
 pub type Network = network.Network
 pub type NetworkError = network.NetworkError
+pub type TripRow = rows.TripRow
+pub type RowFault = rows.RowFault
+pub type TableError = rows.TableError
 
 pub type Travelers = Int where it >= 0
 

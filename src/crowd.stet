@@ -31,6 +31,15 @@ fn Routing.spread(self, take visits: List<F64>, everyone: F64) -> List<F64> {
   traffic
 }
 
+fn Routing.expected_traffic(self, waiting: [Int]) -> List<F64> {
+  proved require waiting.size == @forks.size and waiting.sum() <= Int.max_value()
+  proved require every count in waiting { count >= 0 }
+  claim never panics
+  claim @is_traffic(result, F64(waiting.sum()))
+
+  @spread(waiting.map(count => F64(count)), everyone: F64(waiting.sum()))
+}
+
 // Takes everyone who is waiting to the goal. A number is only drawn at a node where someone is, so
 // the loads don't depend on how far out the forks have been weighed.
 fn Routing.loads(self, take waiting: List<Int>, edit rng: Rng) -> List<Int> {
@@ -128,6 +137,24 @@ spec fn Routing.is_traffic(self, traffic: [F64], everyone: F64) -> Bool {
   traffic.size == @links.size and every number, amount in traffic {
     amount == 0.0 or (0.0 < amount <= everyone and leads_closer(@links[number], @distances))
   }
+}
+
+// The loads take the rows' travelers from their starts to the goal, by links that lead closer to
+// it, and lose or invent nobody at any node.
+spec fn carries(
+  links: [Link],
+  distances: [Distance?],
+  trips: [TripRow],
+  goal: Int,
+  loads: [Int],
+) -> Bool {
+  are_least_costs(links, distances, goal)
+    and only_loads_closer(links, distances, loads)
+    and (every load in loads { load <= travelers_in(trips) })
+    and every node in 0..distances.size {
+      starting_at(trips, node) + arrivals(links, loads, node)
+        == departures(links, loads, node) + only_at(goal, node, travelers_in(trips))
+    }
 }
 
 spec fn only_loads_closer(links: [Link], distances: [Distance?], loads: [Int]) -> Bool {

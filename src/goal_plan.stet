@@ -2,6 +2,9 @@
 
 part of detours
 
+// Some travelers who start at the same node. A row's number is its index in the crowd.
+pub data CrowdRow { start: Int, travelers: Int }
+
 // The ways to one node from all the others, and how likely each is.
 pub type GoalPlan {
   pub readonly links: Frozen<List<Link>>,
@@ -96,6 +99,46 @@ pub fn GoalPlan.route_along(self, start: Int, path: [Int]) -> Route? fails PlanE
   }
 
   @routing.route_along(@checked(start), path)
+}
+
+// For each link, how many of the crowd use it on average. A bad crowd is refused as a table is.
+pub fn GoalPlan.expected_traffic(self, crowd: [CrowdRow]) -> List<F64> fails TableError {
+  claim terminates
+  claim never panics
+  claim succeeds == can_be_served(@links, @node_count, @trips_of(crowd))
+  claim if fails error { explains(error, @links, @node_count, @trips_of(crowd)) }
+  claim if succeeds {
+    @routing.is_traffic(result, F64(travelers_in(@trips_of(crowd))))
+  }
+
+  @routing.expected_traffic(@gather(crowd))
+}
+
+// For each link, a whole number of travelers that averages to its expected traffic. Those who meet
+// at a node are pooled before their shares are rounded, wherever they started.
+pub fn GoalPlan.loads(self, crowd: [CrowdRow], edit rng: Rng) -> List<Int> fails TableError {
+  claim terminates
+  claim never panics
+  claim succeeds == can_be_served(@links, @node_count, @trips_of(crowd))
+  claim if fails error { explains(error, @links, @node_count, @trips_of(crowd)) }
+  claim if fails { identical(rng, old rng) }
+  claim if succeeds {
+    carries(@links, @routing.distances, @trips_of(crowd), @goal, result)
+  }
+
+  @routing.loads(@gather(crowd), edit rng)
+}
+
+// Checks the crowd, and returns how many of it start at each node.
+fn GoalPlan.gather(self, crowd: [CrowdRow]) -> List<Int> fails TableError {
+  trips = @trips_of(crowd)
+  check_rows(@node_count, trips)
+  check_reachable(trips, trips.map(trip => @routing.distances[trip.start]))
+  gather(@node_count, trips)
+}
+
+fn GoalPlan.trips_of(self, crowd: [CrowdRow]) -> List<TripRow> {
+  crowd.map(row => TripRow { start: row.start, goal: @goal, travelers: row.travelers })
 }
 
 fn GoalPlan.checked(self, start: Int) -> Size fails PlanError {

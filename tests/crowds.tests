@@ -1,18 +1,7 @@
-import detours { Link, Plan, Travelers }
+import detours { Plan, Travelers }
 import random
 import ./maps { Town, diamond, grid, network_of, town_size }
-import ./model
-
-// Arrivals less departures, at each node.
-fn surpluses(node_count: Size, links: [Link], loads: [Int]) -> List<Int> {
-  var surplus = List.filled(node_count, 0)
-  for number, link in links {
-    surplus[link.from] -= loads[number]
-    surplus[link.to] += loads[number]
-  }
-
-  surplus
-}
+import ./model { surpluses }
 
 test "everyone leaves the start and reaches the goal" (
   town: Town,

@@ -1,6 +1,6 @@
 // Networks for the tests to plan on.
 
-import detours { Link, Network, Plan }
+import detours { Link, Network, Plan, TripRow }
 import ./model
 
 // With so few nodes and costs, generated links often meet and their routes often tie.
@@ -89,6 +89,28 @@ pub fn Town.links(self) -> List<Link> {
   })
 
   links_of(@roads, @scale) + main_road
+}
+
+// Small counts show the rounding, and 8 of the largest still fit in one table.
+pub type Few = Int where 0 <= it <= 9
+pub type Many = Int where 0 <= it < 1 << 60
+pub type Count = few(Few) | many(Many)
+
+pub fn Count.travelers(self) -> Int {
+  match self {
+    :few(count) => count
+    :many(count) => count
+  }
+}
+
+pub type Demand = List<(Node, Node, Count)> where it.size <= 8
+
+// The demand as rows that the town can serve: one that can't reach its goal has no travelers.
+pub fn Town.rows(self, demand: [(Node, Node, Count)]) -> List<TripRow> {
+  demand.map(((start, goal, count)) => {
+    can_reach = model.distances(@links(), goal).has(start)
+    TripRow { start, goal, travelers: if can_reach { count.travelers() } else { 0 } }
+  })
 }
 
 // A plan, beside the routes that the model lists for it.

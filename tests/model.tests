@@ -1,6 +1,6 @@
 // A slow, plain reading of the spec, which calls nothing of the package's.
 
-import detours { Link }
+import detours { Link, TripRow }
 
 // The least cost from each node that can reach the goal.
 pub fn distances(links: [Link], goal: Int) -> Map<Int, Int> {
@@ -71,10 +71,48 @@ pub fn average_cost(routes: [Way]) -> F64 {
   average
 }
 
+// The sum of what each row would put on each link alone.
+pub fn traffic(links: [Link], rows: [TripRow], tolerance: F64) -> List<F64> {
+  var totals = List.filled(links.size, 0.0)
+  for row in rows {
+    routes = ways(links, row.start, row.goal, tolerance)
+    for link in 0..links.size { totals[link] += F64(row.travelers) * chance_of(link, routes) }
+  }
+
+  totals
+}
+
+// Arrivals less departures, at each node.
+pub fn surpluses(node_count: Size, links: [Link], loads: [Int]) -> List<Int> {
+  var surplus = List.filled(node_count, 0)
+  for number, link in links {
+    surplus[link.from] -= loads[number]
+    surplus[link.to] += loads[number]
+  }
+
+  surplus
+}
+
+// What those should be, if everyone goes from their own start to their own goal.
+pub fn due_surpluses(node_count: Size, rows: [TripRow]) -> List<Int> {
+  var surplus = List.filled(node_count, 0)
+  for row in rows {
+    surplus[row.start] -= row.travelers
+    surplus[row.goal] += row.travelers
+  }
+
+  surplus
+}
+
 // Whether a chance has the model's first 10 digits, however small it is. Below 1e-300, floats begin
 // to run out of digits.
 pub fn has_same_digits(found: F64, expected: F64) -> Bool {
   found.is_near(expected, expected * 1e-10 + 1e-300)
+}
+
+// The same for traffic, where a crowd of up to 1e19 multiplies those last digits.
+pub fn is_same_traffic(found: F64, expected: F64) -> Bool {
+  found.is_near(expected, expected * 1e-10 + 1e-281)
 }
 
 // The same for a logarithm, which may be huge, or minus infinity.
