@@ -67,7 +67,13 @@ pub fn GoalPlan.average_cost(self, start: Int) -> F64 fails PlanError {
   claim never panics
   claim succeeds == @serves(start)
 
-  F64(@least_cost(start)) + @average_detours[start]
+  @average_from(@checked(start)) else panic("the start was checked")
+}
+
+fn GoalPlan.average_from(self, start: Size) -> F64? {
+  require start < @node_count
+
+  F64(try @routing.distances[start]) + @average_detours[start]
 }
 
 // Draws the route that a plan for this one trip would draw.

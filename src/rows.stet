@@ -63,6 +63,26 @@ pub fn check_reachable(rows: [TripRow], least_costs: [Int?]) fails TableError {
   if not stranded.is_empty() { fail :unreachable(stranded) }
 }
 
+// For each node, the numbers of the rows whose goal it is.
+pub fn numbers_by_goal(node_count: Size, rows: [TripRow]) -> List<List<Size>> {
+  proved require are_good_rows(node_count, rows)
+  claim never panics
+  claim result.size == node_count
+  claim every goal, numbers in result {
+    every number in numbers { number < rows.size and rows[number].goal == goal }
+  }
+
+  claim every number, row in rows { result[row.goal].has(number) }
+  claim every goal, numbers in result {
+    numbers.map(number => rows[number]) == bound_for(rows, goal)
+  }
+
+  var by_goal = List.filled(node_count, List<Size>())
+  for number, row in rows { by_goal[row.goal].push(number) }
+
+  by_goal
+}
+
 // How many of the rows' travelers start at each node. Loads are worked out from this alone, so they
 // don't depend on how the travelers were divided into rows.
 pub fn gather(node_count: Size, rows: [TripRow]) -> List<Int> {
@@ -78,6 +98,10 @@ pub fn gather(node_count: Size, rows: [TripRow]) -> List<Int> {
   for row in rows { waiting[row.start] += row.travelers }
 
   waiting
+}
+
+pub spec fn bound_for(rows: [TripRow], goal: Int) -> [TripRow] {
+  rows.filter(row => row.goal == goal)
 }
 
 pub spec fn travelers_in(rows: [TripRow]) -> Int { rows.sum(row => row.travelers) }

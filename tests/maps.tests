@@ -38,6 +38,11 @@ pub fn diamond() -> Network {
   network_of(4, [(0, 1, 2), (1, 3, 2), (0, 2, 2), (2, 3, 2), (0, 3, 6), (1, 2, 1)])
 }
 
+// Each row is written as (start, goal, travelers).
+pub fn rows_of(rows: [(Int, Int, Int)]) -> List<TripRow> {
+  rows.map(((start, goal, travelers)) => TripRow { start, goal, travelers })
+}
+
 // From node 0 to node 3, links 0 and 1 cost 40, and links 2 and 3 cost 50. Link 4 comes in from
 // node 4, which nothing leads to, and link 5 goes back from node 3 to node 0. Node 5 has no links.
 pub fn village() -> Network {

@@ -1,6 +1,6 @@
 // A slow, plain reading of the spec, which calls nothing of the package's.
 
-import detours { Link, TripRow }
+import detours { Link, TableError, TripRow }
 
 // The least cost from each node that can reach the goal.
 pub fn distances(links: [Link], goal: Int) -> Map<Int, Int> {
@@ -80,6 +80,25 @@ pub fn traffic(links: [Link], rows: [TripRow], tolerance: F64) -> List<F64> {
   }
 
   totals
+}
+
+// Why a table with a good tolerance is refused, if it is.
+pub fn refusal(node_count: Int, links: [Link], rows: [TripRow]) -> TableError? {
+  var total: i128 = 0
+  for number, row in rows {
+    total += row.travelers
+    if row.start < 0 or row.start >= node_count { return :bad_row(number, :bad_start) }
+    if row.goal < 0 or row.goal >= node_count { return :bad_row(number, :bad_goal) }
+    if row.travelers < 0 { return :bad_row(number, :negative_count) }
+    if total > Int.max_value() { return :bad_row(number, :total_too_high) }
+  }
+
+  var stranded = List<Int>()
+  for number, row in rows {
+    if row.travelers > 0 and not distances(links, row.goal).has(row.start) { stranded.push(number) }
+  }
+
+  if stranded.is_empty() { none } else { :unreachable(stranded) }
 }
 
 // Arrivals less departures, at each node.

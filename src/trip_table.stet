@@ -1,0 +1,66 @@
+// A whole table of trips. Its rows are served a goal at a time, and each goal's plan is dropped
+// before the next is made, so that memory doesn't grow with the number of goals.
+
+part of detours
+
+// The costs are by row, and are none for a row of no travelers that can't reach its goal. The
+// expected traffic is by link.
+pub type TripTable {
+  pub readonly network: Network,
+  pub readonly rows: List<TripRow>,
+  pub readonly tolerance: F64,
+  pub readonly least_costs: List<Int?>,
+  pub readonly average_costs: List<F64?>,
+  pub readonly expected_traffic: List<F64>,
+}
+  claim @tolerance >= 0.0 and can_be_served(@network.links, @network.node_count, @rows)
+  claim @least_costs.size == @rows.size and @average_costs.size == @rows.size
+  claim every number, row in @rows {
+    is_least_cost(@network.links, row.start, row.goal, @least_costs[number])
+      and (@average_costs[number] is none) == (@least_costs[number] is none)
+  }
+
+  claim @expected_traffic.size == @network.links.size
+  claim every traffic in @expected_traffic { traffic >= 0.0 }
+
+// Checks the table, and works out all but its loads. This searches the network once for each
+// different goal.
+pub fn TripTable.new(map: Network, trips: [TripRow], tolerance: F64) -> TripTable fails TableError {
+  claim terminates
+  claim never panics
+  claim succeeds == (tolerance >= 0.0 and can_be_served(map.links, map.node_count, trips))
+  claim (fails :bad_tolerance) == not (tolerance >= 0.0)
+  claim if tolerance >= 0.0 and fails error { explains(error, map.links, map.node_count, trips) }
+  claim if succeeds {
+    identical(result.network, map)
+      and result.rows == trips
+      and identical(result.tolerance, tolerance)
+  }
+
+  if not is_tolerance(tolerance) { fail :bad_tolerance }
+  check_rows(map.node_count, trips)
+
+  var least_costs = List<Int?>.filled(trips.size, none)
+  var average_costs = List<F64?>.filled(trips.size, none)
+  var expected_traffic = List.filled(map.links.size, 0.0)
+  for goal, numbers in numbers_by_goal(map.node_count, trips) {
+    if numbers.is_empty() { continue }
+    plan = GoalPlan.new(map, goal, tolerance) catch _ {
+      panic("the goal and tolerance were checked")
+    }
+
+    for number in numbers {
+      start = trips[number].start
+      least_costs[number] = plan.routing.distances[start]
+      average_costs[number] = plan.average_from(start)
+    }
+
+    waiting = gather(map.node_count, numbers.map(number => trips[number]))
+    for link, traffic in plan.routing.expected_traffic(waiting) {
+      expected_traffic[link] += traffic
+    }
+  }
+
+  check_reachable(trips, least_costs)
+  TripTable { network: map, rows: trips, tolerance, least_costs, average_costs, expected_traffic }
+}
