@@ -64,3 +64,36 @@ pub fn TripTable.new(map: Network, trips: [TripRow], tolerance: F64) -> TripTabl
   check_reachable(trips, least_costs)
   TripTable { network: map, rows: trips, tolerance, least_costs, average_costs, expected_traffic }
 }
+
+// For each link, a whole number of travelers that averages to its expected traffic. Those with the
+// same goal who meet at a node are pooled before their shares are rounded. This searches the
+// network again for each different goal.
+pub fn TripTable.loads(self, edit rng: Rng) -> List<Int> {
+  claim terminates
+  claim never panics
+  claim is_sum_over_goals(@network, @rows, result)
+
+  // The goals go in the order of their nodes, so the order of the rows can't change what's drawn.
+  var loads = List.filled(@network.links.size, 0)
+  for goal, numbers in numbers_by_goal(@network.node_count, @rows) {
+    if numbers.is_empty() { continue }
+    routing = Routing.new(@network, distances_to(@network, goal), none, goal, @tolerance)
+    waiting = gather(@network.node_count, numbers.map(number => @rows[number]))
+    for link, load in routing.loads(waiting, edit rng) { loads[link] += load }
+  }
+
+  loads
+}
+
+spec data LoadSets { by_goal: List<List<Int>> }
+
+// The loads are the sum of one set for each goal, which carries just the rows that have that goal.
+spec fn is_sum_over_goals(map: Network, trips: [TripRow], loads: [Int]) -> Bool {
+  loads.size == map.links.size and any sets: LoadSets {
+    sets.by_goal.size == map.node_count
+      and (every goal, set in sets.by_goal {
+        carries(map.links, distances_to(map, goal), bound_for(trips, goal), goal, set)
+      })
+      and every link, load in loads { load == sets.by_goal.sum(set => set.get(link) else 0) }
+  }
+}
