@@ -2,18 +2,18 @@
 
 pub module
 
-part src/routing, src/crowd, src/goal_plan, src/trip_table
+part src/routing, src/crowd, src/goal_plan, src/trip_table, src/lemmas/goals
 
 import random { Rng }
 import ./src/fork { Fork }
 import ./src/network { Distance, are_least_costs, distances_to, max_cost, max_count }
 import ./src/paths {
-  cost_of, distance_has_a_path, distance_is_least_cost, has_path_of_cost, is_least_cost, leads,
-  no_path_is_a_shortcut,
+  cost_of, distance_has_a_path, distance_is_least_cost, ends_nearer, has_path_of_cost,
+  is_least_cost, leads, no_path_is_a_shortcut,
 }
 import ./src/rows {
-  are_good_rows, bound_for, can_be_served, check_reachable, check_rows, explains, gather,
-  numbers_by_goal, starting_at, travelers_in,
+  are_good_rows, bound_for, is_gathered, is_stranded, one_goals_rows_are_good, can_be_served,
+  check_reachable, check_rows, explains, gather, numbers_by_goal, starting_at, travelers_in,
 }
 import ./src/weights {
   detour_of, distance_of, is_in_range, is_nearest_first, is_way_on, keeps_every_way_on,
@@ -200,11 +200,7 @@ pub proof fn cheaper_is_never_less_likely(plan: Plan, cheap: Route, dear: Route)
   claim dear.log_probability <= cheap.log_probability <= 0.0
 
   no_path_is_a_shortcut(plan.links, plan.routing.distances, cheap.links, plan.start, plan.goal)
-  longer_detour_weighs_no_more(
-    cheap.cost - plan.least_cost,
-    dear.cost - plan.least_cost,
-    plan.tolerance,
-  )
+  plan.routing.dearer_is_no_likelier(plan.start, cheap.cost, dear.cost)
 }
 
 pub spec fn Plan.is_eligible(self, path: [Int]) -> Bool { @routing.is_eligible(@start, path) }

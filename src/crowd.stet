@@ -49,6 +49,7 @@ fn Routing.loads(self, take waiting: List<Int>, edit rng: Rng) -> List<Int> {
 
   spec travelers = (old waiting).sum()
   claim only_loads_closer(@links, @distances, result) and every load in result { load <= travelers }
+  claim every number, load in result { load == 0 or ends_nearer(@links, @links[number], @goal) }
   claim every node, count in old waiting {
     count + arrivals(@links, result, node)
       == departures(@links, result, node) + only_at(@goal, node, travelers)
@@ -72,6 +73,11 @@ fn Routing.loads(self, take waiting: List<Int>, edit rng: Rng) -> List<Int> {
   }
 
   prove every other, count in waiting { other == @goal or count == 0 }
+  prove every number, load in loads { load == 0 or ends_nearer(@links, @links[number], @goal) } by {
+    distance_is_least_cost(@links, @distances, @goal, @links[number].from)
+    distance_is_least_cost(@links, @distances, @goal, @links[number].to)
+  }
+
   loads
 }
 
@@ -141,17 +147,12 @@ spec fn Routing.is_traffic(self, traffic: [F64], everyone: F64) -> Bool {
 
 // The loads take the rows' travelers from their starts to the goal, by links that lead closer to
 // it, and lose or invent nobody at any node.
-spec fn carries(
-  links: [Link],
-  distances: [Distance?],
-  trips: [TripRow],
-  goal: Int,
-  loads: [Int],
-) -> Bool {
-  are_least_costs(links, distances, goal)
-    and only_loads_closer(links, distances, loads)
-    and (every load in loads { load <= travelers_in(trips) })
-    and every node in 0..distances.size {
+spec fn carries(links: [Link], node_count: Int, trips: [TripRow], goal: Int, loads: [Int]) -> Bool {
+  loads.size == links.size
+    and (every number, load in loads {
+      0 <= load <= travelers_in(trips) and (load == 0 or ends_nearer(links, links[number], goal))
+    })
+    and every node in 0..node_count {
       starting_at(trips, node) + arrivals(links, loads, node)
         == departures(links, loads, node) + only_at(goal, node, travelers_in(trips))
     }

@@ -58,6 +58,7 @@ pub fn GoalPlan.least_cost(self, start: Int) -> Int fails PlanError {
   claim if succeeds { is_least_cost(@links, start, @goal, result) }
   claim if fails :unreachable { is_least_cost(@links, start, @goal, none) }
 
+  proof distance_is_least_cost(@links, @routing.distances, @goal, start)
   distance_of(@routing.distances, @checked(start))
 }
 
@@ -129,7 +130,7 @@ pub fn GoalPlan.loads(self, crowd: [CrowdRow], edit rng: Rng) -> List<Int> fails
   claim if fails error { explains(error, @links, @node_count, @trips_of(crowd)) }
   claim if fails { identical(rng, old rng) }
   claim if succeeds {
-    carries(@links, @routing.distances, @trips_of(crowd), @goal, result)
+    carries(@links, @node_count, @trips_of(crowd), @goal, result)
   }
 
   @routing.loads(@gather(crowd), edit rng)
@@ -137,9 +138,24 @@ pub fn GoalPlan.loads(self, crowd: [CrowdRow], edit rng: Rng) -> List<Int> fails
 
 // Checks the crowd, and returns how many of it start at each node.
 fn GoalPlan.gather(self, crowd: [CrowdRow]) -> List<Int> fails TableError {
+  claim never panics
+  claim succeeds == can_be_served(@links, @node_count, @trips_of(crowd))
+  claim if fails error { explains(error, @links, @node_count, @trips_of(crowd)) }
+  claim if succeeds { is_gathered(@node_count, @trips_of(crowd), result) }
+  claim if succeeds {
+    every node, count in result { count == 0 or @serves(node) }
+  }
+
   trips = @trips_of(crowd)
   check_rows(@node_count, trips)
-  check_reachable(trips, trips.map(trip => @routing.distances[trip.start]))
+  least_costs: List<Int?> = trips.map(trip => @routing.distances[trip.start])
+  prove every number, trip in trips {
+    is_least_cost(@links, trip.start, trip.goal, least_costs[number])
+  } by {
+    distance_is_least_cost(@links, @routing.distances, @goal, trip.start)
+  }
+
+  check_reachable(@links, trips, least_costs)
   gather(@node_count, trips)
 }
 

@@ -34,11 +34,20 @@ pub spec fn is_least_cost(links: [Link], from: Int, to: Int, cost: Int?) -> Bool
   }
 }
 
-pub proof fn distance_is_least_cost(links: [Link], distances: [Int?], goal: Int, node: Int) {
-  require are_least_costs(links, distances, goal), 0 <= node < distances.size
-  require every link in links { link.is_valid(distances.size) }
-  claim is_least_cost(links, node, goal, distances[node])
+// The least cost to the goal is lower from the link's end than from its start.
+pub spec fn ends_nearer(links: [Link], link: Link, goal: Int) -> Bool {
+  any here: Int {
+    is_least_cost(links, link.from, goal, here)
+      and any there: Int { is_least_cost(links, link.to, goal, there) and there < here }
+  }
+}
 
+pub proof fn distance_is_least_cost(links: [Link], distances: [Int?], goal: Int, node: Int) {
+  require are_least_costs(links, distances, goal)
+  require every link in links { link.is_valid(distances.size) }
+  claim if 0 <= node < distances.size { is_least_cost(links, node, goal, distances[node]) }
+
+  if not (0 <= node < distances.size) { return }
   distance_has_a_path(links, distances, goal, node)
   prove every walk: Walk {
     if leads(links, walk.path, node, goal) {

@@ -169,6 +169,14 @@ fn Routing.log_probability_at(self, start: Size, cost: Int) -> F64 {
     - @forks[start].log_weight_in(0.0)
 }
 
+proof fn Routing.dearer_is_no_likelier(self, start: Size, cheap: Int, dear: Int) {
+  require @serves(start), rank(@distances, start) <= cheap <= dear <= Int.max_value()
+  claim @log_probability_at(start, dear) <= @log_probability_at(start, cheap) <= 0.0
+
+  least = rank(@distances, start)
+  longer_detour_weighs_no_more(cheap - least, dear - least, @tolerance)
+}
+
 // Each link leaves the node that the path has got to, and leads closer to the goal.
 spec fn Routing.is_begun(self, start: Size, path: [Int]) -> Bool {
   every i, number in path {

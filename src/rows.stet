@@ -43,16 +43,21 @@ pub fn check_rows(node_count: Size, rows: [TripRow]) fails TableError {
 }
 
 // Refuses all the rows that have travelers but no least cost.
-pub fn check_reachable(rows: [TripRow], least_costs: [Int?]) fails TableError {
+pub fn check_reachable(links: [Link], rows: [TripRow], least_costs: [Int?]) fails TableError {
   proved require least_costs.size == rows.size
+  proved require every number, row in rows {
+    is_least_cost(links, row.start, row.goal, least_costs[number])
+  }
+
   claim never panics
+  claim succeeds == every row in rows { not is_stranded(links, row) }
   claim succeeds
     == every number, row in rows { row.travelers <= 0 or least_costs[number] is not none }
   claim succeeds or fails :unreachable(_)
-  claim if fails :unreachable(numbers) {
-    is_list_of_rows(rows, numbers) and every number, row in rows {
-      numbers.has(number) == (row.travelers > 0 and least_costs[number] is none)
-    }
+  claim if fails :unreachable(numbers) { lists_the_stranded(links, rows, numbers) }
+
+  prove every number, row in rows {
+    is_stranded(links, row) == (row.travelers > 0 and least_costs[number] is none)
   }
 
   var stranded = List<Int>()
@@ -88,8 +93,7 @@ pub fn numbers_by_goal(node_count: Size, rows: [TripRow]) -> List<List<Size>> {
 pub fn gather(node_count: Size, rows: [TripRow]) -> List<Int> {
   proved require are_good_rows(node_count, rows)
   claim never panics
-  claim result.size == node_count and result.sum() == travelers_in(rows)
-  claim every node, count in result { count == starting_at(rows, node) and count >= 0 }
+  claim is_gathered(node_count, rows, result)
   claim every node, count in result {
     count == 0 or any row in rows { row.start == node and row.travelers > 0 }
   }
@@ -110,6 +114,17 @@ pub spec fn starting_at(rows: [TripRow], node: Int) -> Int {
   rows.sum(row => if row.start == node { row.travelers } else { 0 })
 }
 
+pub spec fn is_gathered(node_count: Int, rows: [TripRow], waiting: [Int]) -> Bool {
+  waiting.size == node_count
+    and waiting.sum() == travelers_in(rows)
+    and every node, count in waiting { count == starting_at(rows, node) and count >= 0 }
+}
+
+pub proof fn one_goals_rows_are_good(node_count: Int, rows: [TripRow], goal: Int) {
+  require are_good_rows(node_count, rows)
+  claim are_good_rows(node_count, bound_for(rows, goal))
+}
+
 pub spec fn are_good_rows(node_count: Int, rows: [TripRow]) -> Bool {
   travelers_in(rows) < 1 << 63 and every row in rows {
     0 <= row.start < node_count and 0 <= row.goal < node_count and row.travelers >= 0
@@ -126,9 +141,8 @@ pub spec fn explains(error: TableError, links: [Link], node_count: Int, rows: [T
   match error {
     :bad_tolerance => false
     :bad_row(number, fault) => is_first_fault(node_count, rows, number, fault)
-    :unreachable(numbers) => are_good_rows(node_count, rows)
-      and is_list_of_rows(rows, numbers)
-      and every number, row in rows { numbers.has(number) == is_stranded(links, row) }
+    :unreachable(numbers) =>
+      are_good_rows(node_count, rows) and lists_the_stranded(links, rows, numbers)
   }
 }
 
@@ -149,9 +163,11 @@ pub spec fn is_stranded(links: [Link], row: TripRow) -> Bool {
   row.travelers > 0 and is_least_cost(links, row.start, row.goal, none)
 }
 
-// It has at least one row's number, and has them in order.
-spec fn is_list_of_rows(rows: [TripRow], numbers: [Int]) -> Bool {
-  numbers.size > 0 and every later, number in numbers {
-    0 <= number < rows.size and every earlier in 0..later { numbers[earlier] < number }
-  }
+// There's at least one such row, and the list has the number of each, in order, and nothing else.
+spec fn lists_the_stranded(links: [Link], rows: [TripRow], numbers: [Int]) -> Bool {
+  numbers.size > 0
+    and (every number, row in rows { numbers.has(number) == is_stranded(links, row) })
+    and every later, number in numbers {
+      0 <= number < rows.size and every earlier in 0..later { numbers[earlier] < number }
+    }
 }

@@ -44,24 +44,42 @@ pub fn TripTable.new(map: Network, trips: [TripRow], tolerance: F64) -> TripTabl
   var average_costs = List<F64?>.filled(trips.size, none)
   var expected_traffic = List.filled(map.links.size, 0.0)
   for goal, numbers in numbers_by_goal(map.node_count, trips) {
+    invariant least_costs.size == trips.size and average_costs.size == trips.size
+    invariant every number, trip in trips {
+      (average_costs[number] is none) == (least_costs[number] is none)
+        and if trip.goal < goal {
+          is_least_cost(map.links, trip.start, trip.goal, least_costs[number])
+        }
+    }
+
     if numbers.is_empty() { continue }
     plan = GoalPlan.new(map, goal, tolerance) catch _ {
       panic("the goal and tolerance were checked")
     }
 
-    for number in numbers {
+    for at, number in numbers {
+      invariant least_costs.size == trips.size and average_costs.size == trips.size
+      invariant every other, trip in trips {
+        (average_costs[other] is none) == (least_costs[other] is none)
+          and if trip.goal < goal or numbers[..at].has(other) {
+            is_least_cost(map.links, trip.start, trip.goal, least_costs[other])
+          }
+      }
+
       start = trips[number].start
+      proof distance_is_least_cost(map.links, plan.routing.distances, goal, start)
       least_costs[number] = plan.routing.distances[start]
       average_costs[number] = plan.average_from(start)
     }
 
+    proof one_goals_rows_are_good(map.node_count, trips, goal)
     waiting = gather(map.node_count, numbers.map(number => trips[number]))
     for link, traffic in plan.routing.expected_traffic(waiting) {
       expected_traffic[link] += traffic
     }
   }
 
-  check_reachable(trips, least_costs)
+  check_reachable(map.links, trips, least_costs)
   TripTable { network: map, rows: trips, tolerance, least_costs, average_costs, expected_traffic }
 }
 
@@ -75,14 +93,50 @@ pub fn TripTable.loads(self, edit rng: Rng) -> List<Int> {
 
   // The goals go in the order of their nodes, so the order of the rows can't change what's drawn.
   var loads = List.filled(@network.links.size, 0)
+  spec var sets = List<List<Int>>()
   for goal, numbers in numbers_by_goal(@network.node_count, @rows) {
-    if numbers.is_empty() { continue }
-    routing = Routing.new(@network, distances_to(@network, goal), none, goal, @tolerance)
-    waiting = gather(@network.node_count, numbers.map(number => @rows[number]))
-    for link, load in routing.loads(waiting, edit rng) { loads[link] += load }
+    invariant sets.size == goal and loads.size == @network.links.size
+    invariant are_sets_of(@network, @rows, sets, loads)
+    invariant every load in loads { 0 <= load <= bound_below(@rows, goal) }
+
+    proof goals_add_up(@rows, goal)
+    if numbers.is_empty() {
+      proof nobody_needs_no_loads(@network.links, @network.node_count, goal)
+      spec sets += [List.filled(loads.size, 0)]
+      continue
+    }
+
+    more = @loads_toward(goal, numbers.map(number => @rows[number]), edit rng)
+    add_loads(edit loads, more)
+    spec sets += [more]
   }
 
+  proof sets_are_named(@network, @rows, sets, loads)
   loads
+}
+
+fn TripTable.loads_toward(self, goal: Size, trips: [TripRow], edit rng: Rng) -> List<Int> {
+  proved require goal < @network.node_count and trips == bound_for(@rows, goal)
+  claim never panics
+  claim carries(@network.links, @network.node_count, trips, goal, result)
+
+  proof one_goals_rows_are_good(@network.node_count, @rows, goal)
+  routing = Routing.new(@network, distances_to(@network, goal), none, goal, @tolerance)
+  prove every trip in trips { trip.travelers == 0 or routing.serves(trip.start) } by {
+    distance_is_least_cost(@network.links, routing.distances, goal, trip.start)
+  }
+
+  routing.loads(gather(@network.node_count, trips), edit rng)
+}
+
+fn add_loads(edit loads: List<Int>, more: [Int]) {
+  proved require more.size == loads.size
+  proved require every link, load in more { load >= 0 and loads[link] + load <= Int.max_value() }
+  claim never panics
+  claim loads.size == more.size
+    and every link, load in loads { load == (old loads)[link] + more[link] }
+
+  for link, load in more { loads[link] += load }
 }
 
 spec data LoadSets { by_goal: List<List<Int>> }
@@ -90,10 +144,14 @@ spec data LoadSets { by_goal: List<List<Int>> }
 // The loads are the sum of one set for each goal, which carries just the rows that have that goal.
 spec fn is_sum_over_goals(map: Network, trips: [TripRow], loads: [Int]) -> Bool {
   loads.size == map.links.size and any sets: LoadSets {
-    sets.by_goal.size == map.node_count
-      and (every goal, set in sets.by_goal {
-        carries(map.links, distances_to(map, goal), bound_for(trips, goal), goal, set)
-      })
-      and every link, load in loads { load == sets.by_goal.sum(set => set.get(link) else 0) }
+    sets.by_goal.size == map.node_count and are_sets_of(map, trips, sets.by_goal, loads)
   }
+}
+
+spec fn are_sets_of(map: Network, trips: [TripRow], sets: [List<Int>], loads: [Int]) -> Bool {
+  sets.size <= map.node_count
+    and (every goal, set in sets {
+      carries(map.links, map.node_count, bound_for(trips, goal), goal, set)
+    })
+    and every link, load in loads { load == sets.sum(set => set.get(link) else 0) }
 }
