@@ -67,6 +67,7 @@ pub fn GoalPlan.average_cost(self, start: Int) -> F64 fails PlanError {
   claim terminates
   claim never panics
   claim succeeds == @serves(start)
+  claim if fails error { @least_cost(start) fails error }
 
   @average_from(@checked(start)) else panic("the start was checked")
 }
@@ -82,6 +83,7 @@ pub fn GoalPlan.draw(self, start: Int, edit rng: Rng) -> Route fails PlanError {
   claim terminates
   claim never panics
   claim succeeds == @serves(start)
+  claim if fails error { @least_cost(start) fails error }
   claim if fails { identical(rng, old rng) }
   claim if succeeds {
     @is_eligible(start, result.links)
@@ -100,6 +102,7 @@ pub fn GoalPlan.route_along(self, start: Int, path: [Int]) -> Route? fails PlanE
   claim terminates
   claim never panics
   claim succeeds == @serves(start)
+  claim if fails error { @least_cost(start) fails error }
   claim if succeeds { (result is not none) == @is_eligible(start, path) }
   claim if succeeds and result is some(route) {
     route.links == path and @is_true_to_its_links(start, route)
@@ -172,6 +175,22 @@ fn GoalPlan.checked(self, start: Int) -> Size fails PlanError {
   if not (0 <= start < @node_count) { fail :bad_start }
   if @routing.distances[start] is none { fail :unreachable }
   start
+}
+
+// From its start, a trip's plan has the same least cost and eligible routes as its goal's plan.
+// - That their probabilities and draws are the same is only tested.
+pub proof fn goal_plan_has_the_same_routes(many: GoalPlan, one: Plan, path: [Int]) {
+  require many.links == one.links, many.goal == one.goal, one.start < many.node_count
+  claim many.serves(one.start) and many.least_cost(one.start) == one.least_cost
+  claim many.is_eligible(one.start, path) == one.is_eligible(path)
+
+  distances_agree(many.routing, one.routing, one.start)
+  prove every link in one.links {
+    leads_closer(link, many.routing.distances) == leads_closer(link, one.routing.distances)
+  } by {
+    distances_agree(many.routing, one.routing, link.from)
+    distances_agree(many.routing, one.routing, link.to)
+  }
 }
 
 // The start is a node that can reach the goal.

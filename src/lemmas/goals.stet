@@ -1,6 +1,15 @@
-// Why the loads for a table's goals can be added up.
+// Why plans for the same goal agree, and why the loads for a table's goals can be added up.
 
 part of detours
+
+proof fn distances_agree(a: Routing, b: Routing, node: Int) {
+  require a.links == b.links, a.goal == b.goal
+  require 0 <= node < a.distances.size, node < b.distances.size
+  claim a.distances[node] == b.distances[node]
+
+  distance_is_least_cost(a.links, a.distances, a.goal, node)
+  distance_is_least_cost(b.links, b.distances, b.goal, node)
+}
 
 // The travelers for the goals before this one.
 spec fn bound_below(trips: [TripRow], goal: Int) -> Int {
