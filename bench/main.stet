@@ -1,6 +1,6 @@
 // Times each call on a grid of a million nodes and four million links, from corner to corner.
 
-import detours { Link, Network, Plan }
+import detours { CrowdRow, GoalPlan, Link, Network, Plan }
 import math
 import random { Rng }
 
@@ -40,6 +40,12 @@ fn main() {
   city = Network.new(side * side, links)
   lap(edit began, "a network of {city.links.size} links")
 
+  time_one_trip(city, edit rng)
+  time_every_start(city, edit rng)
+}
+
+fn time_one_trip(city: Network, edit rng: Rng) {
+  var began = Clock.monotonic()
   plan = Plan.new(city, 0, side * side - 1, 50.0)
   lap(edit began, "a plan whose least cost is {plan.least_cost}")
 
@@ -52,4 +58,18 @@ fn main() {
 
   loads = plan.loads(1_000_000_000, edit rng)
   lap(edit began, "loads for a billion travelers, on {loads.count(load => load > 0)} links")
+}
+
+fn time_every_start(city: Network, edit rng: Rng) {
+  crowd = List.filled_by(side * side, start => CrowdRow { start, travelers: 1000 })
+
+  var began = Clock.monotonic()
+  plan = GoalPlan.new(city, side * side - 1, 50.0)
+  lap(edit began, "a goal's plan, where the far corner's average cost is {plan.average_cost(0)}")
+
+  traffic = plan.expected_traffic(crowd)
+  lap(edit began, "expected traffic from every node, which adds up to {math.sum(traffic)}")
+
+  loads = plan.loads(crowd, edit rng)
+  lap(edit began, "loads from every node, which add up to {loads.sum()}")
 }

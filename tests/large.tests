@@ -1,4 +1,4 @@
-import detours { Link, Network, Plan }
+import detours { GoalPlan, Link, Network, Plan, TripRow, TripTable }
 import random
 import ./maps { grid }
 import ./model
@@ -39,4 +39,27 @@ test "rounding doesn't build up over 200,000 links of unequal weight" {
   lanes = List.filled(200_000, Link { from: 0, to: 1, cost: 2 })
   plan = Plan.new(Network.new(2, [Link { from: 0, to: 1, cost: 1 }] + lanes), 0, 1, 1.0)
   expect model.has_same_digits(plan.link_chances()[0], 1.0 / (1.0 + 200_000.0 * (-1.0).exp()))
+}
+
+// If any of these calls looked at the whole road, the test would take hours.
+test "a start that's near the goal costs little, however large the network" {
+  length = 200_000
+  road = Network.new(length + 1, List.filled_by(length, i => Link { from: i, to: i + 1, cost: 1 }))
+  plan = GoalPlan.new(road, length, 1.0)
+  var rng = random.new(1)
+  for far_start in 0..length {
+    expect plan.least_cost(far_start) == length - far_start
+    expect plan.average_cost(far_start) == F64(length - far_start)
+    expect plan.draw(length - 1, edit rng) == plan.route_along(length - 1, [length - 1])
+  }
+}
+
+test "a table may have 200,000 starts for one goal" {
+  length = 200_000
+  road = Network.new(length + 1, List.filled_by(length, i => Link { from: i, to: i + 1, cost: 1 }))
+  rows = List.filled_by(length, start => TripRow { start, goal: length, travelers: 1 })
+  study = TripTable.new(road, rows, 1.0)
+  var rng = random.new(1)
+  expect study.loads(edit rng) == List.filled_by(length, link => link + 1)
+  expect study.expected_traffic == List.filled_by(length, link => F64(link + 1))
 }
