@@ -33,8 +33,6 @@ pub fn check_rows(node_count: Size, rows: [TripRow]) fails TableError {
 
   var total = 0
   for number, row in rows {
-    invariant total == travelers_in(rows[..number]) and are_good_rows(node_count, rows[..number])
-
     if not (0 <= row.start < node_count) { fail :bad_row(number, :bad_start) }
     if not (0 <= row.goal < node_count) { fail :bad_row(number, :bad_goal) }
     if row.travelers < 0 { fail :bad_row(number, :negative_count) }
@@ -55,10 +53,6 @@ pub fn check_reachable(links: [Link], rows: [TripRow], least_costs: [Int?]) fail
     == every number, row in rows { row.travelers <= 0 or least_costs[number] is not none }
   claim succeeds or fails :unreachable(_)
   claim if fails :unreachable(numbers) { lists_the_stranded(links, rows, numbers) }
-
-  prove every number, row in rows {
-    is_stranded(links, row) == (row.travelers > 0 and least_costs[number] is none)
-  }
 
   var stranded = List<Int>()
   for number, row in rows {

@@ -44,7 +44,6 @@ pub fn TripTable.new(map: Network, trips: [TripRow], tolerance: F64) -> TripTabl
   var average_costs = List<F64?>.filled(trips.size, none)
   var expected_traffic = List.filled(map.links.size, 0.0)
   for goal, numbers in numbers_by_goal(map.node_count, trips) {
-    invariant least_costs.size == trips.size and average_costs.size == trips.size
     invariant every number, trip in trips {
       (average_costs[number] is none) == (least_costs[number] is none)
         and if trip.goal < goal {
@@ -58,7 +57,6 @@ pub fn TripTable.new(map: Network, trips: [TripRow], tolerance: F64) -> TripTabl
     }
 
     for at, number in numbers {
-      invariant least_costs.size == trips.size and average_costs.size == trips.size
       invariant every other, trip in trips {
         (average_costs[other] is none) == (least_costs[other] is none)
           and if trip.goal < goal or numbers[..at].has(other) {
@@ -93,7 +91,7 @@ pub fn TripTable.loads(self, edit rng: Rng) -> List<Int> {
 
   // The goals go in the order of their nodes, so the order of the rows can't change what's drawn.
   var loads = List.filled(@network.links.size, 0)
-  spec var sets = List<List<Int>>()
+  spec var sets = List<List<Int>>()  // These are the sets that the claim speaks of.
   for goal, numbers in numbers_by_goal(@network.node_count, @rows) {
     invariant sets.size == goal and loads.size == @network.links.size
     invariant are_sets_of(@network, @rows, sets, loads)
@@ -111,7 +109,6 @@ pub fn TripTable.loads(self, edit rng: Rng) -> List<Int> {
     spec sets += [more]
   }
 
-  proof sets_are_named(@network, @rows, sets, loads)
   loads
 }
 
@@ -120,7 +117,6 @@ fn TripTable.loads_toward(self, goal: Size, trips: [TripRow], edit rng: Rng) -> 
   claim never panics
   claim carries(@network.links, @network.node_count, trips, goal, result)
 
-  proof one_goals_rows_are_good(@network.node_count, @rows, goal)
   routing = Routing.new(@network, distances_to(@network, goal), none, goal, @tolerance)
   prove every trip in trips { trip.travelers == 0 or routing.serves(trip.start) } by {
     distance_is_least_cost(@network.links, routing.distances, goal, trip.start)

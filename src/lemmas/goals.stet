@@ -26,13 +26,3 @@ proof fn goals_add_up(trips: [TripRow], goal: Int) {
 proof fn nobody_needs_no_loads(links: [Link], node_count: Int, goal: Int) {
   claim carries(links, node_count, [], goal, List.filled(links.size, 0))
 }
-
-// Names the sets that `is_sum_over_goals` asks for.
-proof fn sets_are_named(map: Network, trips: [TripRow], sets: [List<Int>], loads: [Int]) {
-  require loads.size == map.links.size, sets.size == map.node_count
-  require are_sets_of(map, trips, sets, loads)
-  claim is_sum_over_goals(map, trips, loads)
-
-  spec named = LoadSets { by_goal: sets }
-  prove are_sets_of(map, trips, named.by_goal, loads)
-}
