@@ -1,4 +1,5 @@
-// Draws random routes between two nodes, favoring cheap ones by an adjustable amount.
+// Draws random routes between two nodes, favoring cheap ones by an adjustable amount. `Plan` serves
+// one trip, `GoalPlan` every start that shares a goal, and `TripTable` a whole table of trips.
 
 pub module
 
@@ -12,8 +13,8 @@ import ./src/paths {
   is_least_cost, leads, no_path_is_a_shortcut,
 }
 import ./src/rows {
-  are_good_rows, bound_for, is_gathered, one_goals_rows_are_good, can_be_served, check_reachable,
-  check_rows, explains, gather, numbers_by_goal, starting_at, travelers_in,
+  are_good_rows, bound_for, can_be_served, check_reachable, check_rows, explains, gather,
+  is_gathered, numbers_by_goal, one_goals_rows_are_good, starting_at, travelers_in,
 }
 import ./src/weights {
   detour_of, distance_of, is_in_range, is_nearest_first, is_way_on, keeps_every_way_on,
