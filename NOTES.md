@@ -1,7 +1,8 @@
 # Notes
 
 ## Open questions about the spec
-None.
+- **What if a squad's count is more than there are routes?** The ticket doesn't say. Here the list has every route that can be drawn, once each, and is shorter than the count. The alternative is to refuse the count, but a caller can't easily know how many routes there are.
+- **May a squad get a route that a single draw never would?** Here it may not, since rule 3 outranks the ticket. So at a tolerance of 0 the list ends with the last of the cheapest routes, and at any tolerance it leaves out routes with a link whose chance is below about 2^-62. In the ticket's town, a count of 3 gives only route A at a tolerance of 0 or 0.1. The alternative is to go on to those routes once the others run out.
 
 ## Rules that must always hold
 1. Every route goes from the start to the goal along the links that I gave, and never visits a node twice.
@@ -13,10 +14,13 @@ None.
 7. From any start, a goal's plan has exactly the routes and probabilities of a plan for that one trip, and the same seed draws the same route.
 8. For the same seed, the loads of a table or a crowd don't change when its rows are reordered, a row is split in two, or a row of no travelers is added.
 9. No call panics or runs forever, unless I pass a negative number of travelers to a plan for one trip.
+10. Every route in a squad's list is eligible, and no two have the same links.
+11. For the same start, count and seed, a goal's plan gives the same list as a plan for that one trip.
 
 ## Other rules
 - If several things are wrong with the input, the first is reported: for a network its size and then its links in the order given (each one's ends before its cost), for a trip's plan the start, the goal, the tolerance and then reachability, and for a goal's plan the goal and then the tolerance.
 - When I ask a goal's plan for the route along some links, a start that's missing or can't reach the goal is reported as such, whatever the links are.
+- A squad of one leaves my generator just as a single draw does. A larger squad uses more of its numbers than as many single draws would.
 - A row of no travelers is still refused if its start or goal is missing.
 - For the same seed, a crowd on a goal's plan gets the loads of a table with the same rows, and a crowd with one start gets those of a plan for that trip.
 - Adding travelers for one goal can change how the loads for another are rounded, since all the goals draw from one generator.
