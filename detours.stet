@@ -3,7 +3,7 @@
 
 pub module
 
-part src/routing, src/crowd, src/goal_plan, src/trip_table, src/lemmas/goals
+part src/routing, src/squad, src/crowd, src/goal_plan, src/trip_table, src/lemmas/goals
 
 import random { Rng }
 import ./src/fork { Fork }
@@ -12,6 +12,7 @@ import ./src/paths {
   cost_of, distance_has_a_path, distance_is_least_cost, ends_nearer, has_path_of_cost,
   is_least_cost, leads, no_path_is_a_shortcut,
 }
+import ./src/race { Race }
 import ./src/rows {
   are_good_rows, bound_for, can_be_served, check_reachable, check_rows, explains, gather,
   is_gathered, numbers_by_goal, one_goals_rows_are_good, starting_at, travelers_in,
@@ -42,6 +43,12 @@ PlanError is Shown {
       :unreachable => "the goal can't be reached from the start"
     }
   }
+}
+
+pub type CountError = negative_count
+
+CountError is Shown {
+  fn text(self) -> Text { "the count of routes has to be 0 or more" }
 }
 
 // Link `links[i]` goes from `nodes[i]` to `nodes[i + 1]`. Among very many routes, a probability may
@@ -132,6 +139,13 @@ pub fn Plan.draw(self, edit rng: Rng) -> Route {
   claim if @tolerance == 0.0 { result.cost == @least_cost }
 
   @routing.draw(@start, edit rng)
+}
+
+// Draws routes that all differ in their links. The first is the one that `draw` would give, and
+// each later one is drawn from those that are left, in proportion to their probabilities. The list
+// is shorter than the count only if it has every route that `draw` could give.
+pub fn Plan.draw_distinct(self, count: Int, edit rng: Rng) -> List<Route> fails CountError {
+  @routing.draw_distinct(@start, count, edit rng)
 }
 
 // Returns the route that takes these links, to see how likely it is. Returns none if they don't go

@@ -61,6 +61,14 @@ pub spec fn Fork.may_take(self, at: Int) -> Bool {
   0 <= at < @branches.size and tickets_start(@branches, at) < @branches[at].tickets_end
 }
 
+// The same test, for code to call.
+pub fn Fork.holds_tickets(self, at: Size) -> Bool {
+  require at < @branches.size
+  claim result == @may_take(at)
+
+  @branches[at].tickets_end > if at == 0 { 0 } else { @branches[at - 1].tickets_end }
+}
+
 // Gives each exit a chance in proportion to its weight. The weights are in the given unit, and at
 // least one has to be above 0.
 pub fn Fork.new(exits: [Exit], log_unit: F64) -> Fork {

@@ -77,7 +77,18 @@ fn Routing.draw(self, start: Size, edit rng: Rng) -> Route {
   claim leads(@links, result.links, start, @goal) and never_revisits(result.nodes)
   claim if @tolerance == 0.0 { @distances[start] == result.cost }
 
-  var path = List<Int>(), node: Int = start
+  @draw_rest(start, [], edit rng)
+}
+
+// Draws one of the routes that begin with these links.
+fn Routing.draw_rest(self, start: Size, take path: List<Int>, edit rng: Rng) -> Route {
+  proved require @serves(start) and @is_begun(start, path)
+  claim terminates
+  claim never panics
+  claim @is_eligible(start, result.links) and @is_true_to_its_links(start, result)
+  claim leads(@links, result.links, start, @goal) and never_revisits(result.nodes)
+
+  var node: Int = if path.last() is some(last) { @links[last].to } else { start }
   while node != @goal {
     invariant @is_begun(start, path) and node == @node_after(start, path, path.size)
     invariant leads(@links, path, start, node)

@@ -49,6 +49,12 @@ pub fn village() -> Network {
   network_of(6, [(0, 1, 20), (1, 3, 20), (0, 2, 25), (2, 3, 25), (4, 0, 10), (3, 0, 30)])
 }
 
+// From node 0 to node 3, links 0 and 1 cost 40, links 2 and 3 cost 50, and link 4 costs 60. Link 5
+// comes in from node 4. Node 5 has no links.
+pub fn three_ways() -> Network {
+  network_of(6, [(0, 1, 20), (1, 3, 20), (0, 2, 25), (2, 3, 25), (0, 3, 60), (4, 0, 10)])
+}
+
 // A row of nodes, each joined to the next by two links that cost 1. It has 2^length routes.
 pub fn double_chain(length: Size) -> Network {
   Network.new(length + 1, List.filled_by(2 * length, i => Link {

@@ -1,0 +1,99 @@
+import detours { CountError, Plan, Route }
+import random
+import ./maps { diamond, double_chain, network_of, three_ways }
+import ./model { is_plausible }
+
+const seeds = 20_000
+
+fn squad(plan: Plan, count: Int, seed: Int) -> List<Route> {
+  var rng = random.new(seed)
+  plan.draw_distinct(count, edit rng)
+}
+
+// How many seeds gave each list, going by the first link of each route.
+fn tally(plan: Plan, count: Int) -> Map<List<Int>, Int> {
+  var counts = Map<List<Int>, Int>()
+  for seed in 0..seeds {
+    counts.increment(squad(plan, count, seed).map(route => route.links[0]))
+  }
+
+  counts
+}
+
+test "a squad begins with a single draw, and a higher count only adds to it" (seed: Int) {
+  plan = Plan.new(three_ways(), 0, 3, 10.0)
+  var one = random.new(seed), other = random.new(seed)
+  expect plan.draw_distinct(1, edit one) == [plan.draw(edit other)]
+  expect one.next() == other.next()
+
+  routes = squad(plan, 3, seed)
+  expect routes[..2] == squad(plan, 2, seed) and routes[..1] == squad(plan, 1, seed)
+  by_cost = routes.sorted_by(route => route.cost)
+  expect by_cost.map(route => route.links) == [[0, 1], [2, 3], [4]]
+  expect by_cost.map(route => route.cost) == [40, 50, 60]
+  expect by_cost.map(route => route.probability.to_fixed(3)) == ["0.665", "0.245", "0.090"]
+}
+
+test "the second route is drawn from those that are left" {
+  counts = tally(Plan.new(three_ways(), 0, 3, 10.0), 2)
+  (a, b, c) = (0, 2, 4)
+  shares = [
+    (a, b, 0.486),
+    (a, c, 0.179),
+    (b, a, 0.216),
+    (b, c, 0.029),
+    (c, a, 0.066),
+    (c, b, 0.024),
+  ]
+  expect counts.size == 6
+  for (first, second, share) in shares {
+    expect is_plausible(counts[[first, second]], seeds, share)
+  }
+}
+
+test "with endless tolerance, every order is equally likely" {
+  counts = tally(Plan.new(three_ways(), 0, 3, F64.infinity()), 2)
+  expect counts.size == 6 and counts.all((_, count) => is_plausible(count, seeds, 1.0 / 6.0))
+}
+
+test "parallel links make different routes" {
+  plan = Plan.new(network_of(2, [(0, 1, 5), (0, 1, 5)]), 0, 1, 0.0)
+  expect squad(plan, 2, 1).map(route => route.probability) == [0.5, 0.5]
+  counts = tally(plan, 2)
+  expect counts.keys().sorted() == [[0, 1], [1, 0]] and is_plausible(counts[[0, 1]], seeds, 0.5)
+}
+
+test "a count of 0 gives no routes, a negative one is refused, and neither draws a number" {
+  plan = Plan.new(three_ways(), 0, 3, 10.0)
+  var rng = random.new(1), untouched = random.new(1)
+  expect plan.draw_distinct(0, edit rng).is_empty()
+  expect plan.draw_distinct(each(-1, Int.min_value()), edit rng) fails :negative_count
+  expect rng.next() == untouched.next()
+  expect "{CountError.negative_count}" == "the count of routes has to be 0 or more"
+}
+
+test "if the count is more than there are routes, each is given once" (seed: Int) {
+  count = each(33, Int.max_value())
+  routes = squad(Plan.new(double_chain(5), 0, 5, 1.0), count, seed)
+  expect routes.size == 32 and Set.of(routes.map(route => route.links)).size == 32
+  expect squad(Plan.new(three_ways(), 3, 3, 10.0), count, seed).map(route => route.nodes) == [[3]]
+}
+
+test "with no tolerance, a squad only gets the cheapest routes" (seed: Int) {
+  routes = squad(Plan.new(diamond(), 0, 3, each(0.0, -0.0, 5e-324)), 3, seed)
+  expect routes.map(route => route.links).sorted() == [[0, 1], [2, 3]]
+}
+
+// The chances of the dearer lanes are e^-42 and e^-44, and 2^-62 is about e^-43.
+test "a link that's too rare for a single draw is never taken" (seed: Int) {
+  plan = Plan.new(network_of(2, [(0, 1, 45), (0, 1, 1), (0, 1, 43)]), 0, 1, 1.0)
+  expect squad(plan, 3, seed).map(route => route.links) == [[1], [2]]
+  expect squad(Plan.new(three_ways(), 0, 3, 0.1), 3, seed).map(route => route.cost) == [40]
+}
+
+// Links 1 and 2 hold just 2 tickets and 1 in a single draw's lottery, but their odds are e to 1.
+test "rare routes keep their odds once the likely one is listed" {
+  counts = tally(Plan.new(network_of(2, [(0, 1, 1), (0, 1, 420), (0, 1, 430)]), 0, 1, 10.0), 2)
+  expect counts.keys().sorted() == [[0, 1], [0, 2]]
+  expect is_plausible(counts[[0, 2]], seeds, 1.0 / (1.0 + 1.0.exp()))
+}
