@@ -1,6 +1,6 @@
-import detours { CountError, Plan, Route }
+import detours { CountError, Link, Network, Plan, Route }
 import random
-import ./maps { diamond, double_chain, network_of, three_ways }
+import ./maps { Town, diamond, double_chain, grid, network_of, three_ways }
 import ./model { is_plausible }
 
 const seeds = 20_000
@@ -96,4 +96,69 @@ test "rare routes keep their odds once the likely one is listed" {
   counts = tally(Plan.new(network_of(2, [(0, 1, 1), (0, 1, 420), (0, 1, 430)]), 0, 1, 10.0), 2)
   expect counts.keys().sorted() == [[0, 1], [0, 2]]
   expect is_plausible(counts[[0, 2]], seeds, 1.0 / (1.0 + 1.0.exp()))
+}
+
+// The model's routes, less those with a link that's too rare to be taken.
+fn drawable(ways: [model.Way]) -> List<model.Way> {
+  ways.filter(way => model.rarest_step(way, ways) >= 0.5.powi(62))
+}
+
+test "a full list has each of the model's routes once, as a single draw gives it" (
+  town: Town,
+  seed: Int,
+) {
+  for trip in town.trips() {
+    routes = squad(trip.plan, Int.max_value(), seed)
+    expect routes.map(route => route.links).sorted()
+      == drawable(trip.ways).map(way => way.links).sorted()
+    for route in routes { expect route == trip.plan.route_along(route.links) }
+  }
+}
+
+test "every count gives the beginning of one list" (town: Town, seed: Int) {
+  for trip in town.trips() {
+    routes = squad(trip.plan, Int.max_value(), seed)
+    var rng = random.new(seed)
+    expect routes[0] == trip.plan.draw(edit rng)
+    for count in 0..=routes.size + 1 {
+      expect squad(trip.plan, count, seed) == routes.first_items(count)
+    }
+  }
+}
+
+// Groups the lists by their first few routes, and holds what comes next in each against the model.
+fn expect_fair_lists(plan: Plan, ways: [model.Way], count: Int, lists: Int, seed: Int) {
+  var rng = random.new(seed), next_after = Map<List<List<Int>>, Map<List<Int>, Int>>()
+  for _ in 0..lists {
+    paths = plan.draw_distinct(count, edit rng).map(route => route.links)
+    for at, path in paths { next_after.get_or_insert(paths[..at], Map()).increment(path) }
+  }
+
+  for listed, counts in next_after {
+    left = ways.filter(way => not listed.has(way.links))
+    draws = counts.values().sum()
+    for way in left {
+      expect is_plausible(counts.get(way.links) else 0, draws, model.chance_among(way, left))
+    }
+  }
+}
+
+test "each later route comes up as often as the model says" (town: Town, seed: Int) {
+  set_time_limit(120s)
+  for trip in town.trips() {
+    if trip.ways.size > 1 {
+      expect_fair_lists(trip.plan, drawable(trip.ways), 4, 1000, seed)
+    }
+  }
+}
+
+// Routes across a grid part and meet again, and may share a detour before they part.
+test "so it does across a grid, down to the last route" {
+  set_time_limit(120s)
+  var rng = random.new(1)
+  streets = grid(3, 1).links.map(link => Link { ..link, cost: rng.between(10, 19) })
+  tolerance = each(1.0, 5.0, F64.infinity())
+  ways = model.ways(streets, 0, 8, tolerance)
+  expect ways.size == 6
+  expect_fair_lists(Plan.new(Network.new(9, streets), 0, 8, tolerance), ways, 6, 100_000, 1)
 }
