@@ -97,6 +97,13 @@ pub fn GoalPlan.draw(self, start: Int, edit rng: Rng) -> Route fails PlanError {
   @routing.draw(@checked(start), edit rng)
 }
 
+// Draws the different routes that a plan for this one trip would. The start is checked before the
+// count.
+pub fn GoalPlan.draw_distinct(self, start: Int, count: Int, edit rng: Rng) -> List<Route>
+    fails PlanError | CountError {
+  @routing.draw_distinct(@checked(start), count, edit rng)
+}
+
 // Returns the route that takes these links, or none if they aren't an eligible one from the start.
 pub fn GoalPlan.route_along(self, start: Int, path: [Int]) -> Route? fails PlanError {
   claim terminates
