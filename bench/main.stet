@@ -53,6 +53,9 @@ fn time_one_trip(city: Network, edit rng: Rng) {
   for _ in 0..1000 { steps += plan.draw(edit rng).links.size }
   lap(edit began, "1000 routes, of {steps / 1000} links on average")
 
+  squad = plan.draw_distinct(1000, edit rng)
+  lap(edit began, "{squad.size} different routes")
+
   chances = plan.link_chances()
   lap(edit began, "link chances, which add up to {math.sum(chances).to_fixed(6)}")
 

@@ -2,29 +2,10 @@
 // travelers from each zone to each. It prints how long each call takes, and panics if an answer is
 // wrong.
 
-import detours { Link, Network, TripRow, TripTable }
+import detours { TripRow, TripTable }
 import math
-import random { Rng }
-
-const side = 300
-const corners = side * side
-
-fn city(edit rng: Rng) -> Network {
-  var links = List<Link>()
-  for node in 0..corners {
-    if node % side > 0 { add_street(edit links, node - 1, node, rng.between(60, 180)) }
-    if node >= side {
-      add_street(edit links, node - side, node, rng.between(60, 180))
-    }
-  }
-
-  Network.new(corners, links)
-}
-
-fn add_street(edit links: List<Link>, a: Int, b: Int, cost: Int) {
-  links.push(Link { from: a, to: b, cost })
-  links.push(Link { from: b, to: a, cost })
-}
+import random
+import ./streets { city, corners }
 
 fn check_costs(study: TripTable) {
   links = study.network.links

@@ -1,6 +1,6 @@
 import detours { GoalPlan, Link, Network, Plan, TripRow, TripTable }
 import random
-import ./maps { grid }
+import ./maps { double_chain, grid }
 import ./model
 
 // The routes are the ways to order 599 steps right and 599 down, and there are some 10^359.
@@ -62,4 +62,29 @@ test "a table may have 200,000 starts for one goal" {
   var rng = random.new(1)
   expect study.loads(edit rng) == List.filled_by(length, link => link + 1)
   expect study.expected_traffic == List.filled_by(length, link => F64(link + 1))
+}
+
+// If each route took a look at all the lanes, the test would take many minutes.
+test "a squad may take every one of 200,000 lanes" {
+  set_time_limit(120s)
+  lanes = 200_000
+  plan = Plan.new(Network.new(2, List.filled(lanes, Link { from: 0, to: 1, cost: 1 })), 0, 1, 1.0)
+  var rng = random.new(1)
+  routes = plan.draw_distinct(Int.max_value(), edit rng)
+  expect routes.map(route => route.links[0]).sorted() == List.filled_by(lanes, lane => lane)
+}
+
+// All the routes are equally likely, so the second takes the first one's lane half the time.
+test "a squad's routes are independent where each probability is too small for a float" {
+  plan = Plan.new(double_chain(2000), 0, 2000, 1.0)
+  var rng = random.new(1), same_first_lane = 0, same_last_lane = 0
+  for _ in 0..1000 {
+    [one, other] = plan.draw_distinct(2, edit rng) else panic("there are 2^2000 routes")
+    expect one.links != other.links and other.probability == 0.0
+    if one.links[0] == other.links[0] { same_first_lane += 1 }
+    if one.links[1999] == other.links[1999] { same_last_lane += 1 }
+  }
+
+  expect model.is_plausible(same_first_lane, 1000, 0.5)
+  expect model.is_plausible(same_last_lane, 1000, 0.5)
 }
