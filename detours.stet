@@ -3,13 +3,14 @@
 
 pub module
 
-part src/routing, src/squad, src/crowd, src/goal_plan, src/trip_table, src/lemmas/goals
+part src/routing, src/squad, src/crowd, src/goal_plan, src/trip_table
+part src/lemmas/goals, src/lemmas/turns
 
 import random { Rng }
 import ./src/fork { Fork }
 import ./src/network { Distance, are_least_costs, distances_to, max_cost, max_count }
 import ./src/paths {
-  cost_of, distance_has_a_path, distance_is_least_cost, ends_nearer, has_path_of_cost,
+  agree, cost_of, distance_has_a_path, distance_is_least_cost, ends_nearer, has_path_of_cost,
   is_least_cost, leads, no_path_is_a_shortcut,
 }
 import ./src/race { Race }
@@ -134,7 +135,7 @@ fn is_tolerance(tolerance: F64) -> Bool { tolerance >= 0.0 }
 pub fn Plan.draw(self, edit rng: Rng) -> Route {
   claim terminates
   claim never panics
-  claim @is_eligible(result.links) and @is_true_to_its_links(result)
+  claim @is_eligible(result.links) and @is_true_to_its_links(result) and @can_draw(result.links)
   claim leads(@links, result.links, @start, @goal) and never_revisits(result.nodes)
   claim if @tolerance == 0.0 { result.cost == @least_cost }
 
@@ -145,6 +146,28 @@ pub fn Plan.draw(self, edit rng: Rng) -> Route {
 // each later one is drawn from those that are left, in proportion to their probabilities. The list
 // is shorter than the count only if it has every route that `draw` could give.
 pub fn Plan.draw_distinct(self, count: Int, edit rng: Rng) -> List<Route> fails CountError {
+  claim terminates
+  claim never panics
+  claim fails == (count < 0)
+  claim if count <= 0 { identical(rng, old rng) }
+  claim if succeeds { result.size <= count and all_differ(result) }
+  claim if succeeds {
+    every route in result {
+      @is_eligible(route.links)
+        and @can_draw(route.links)
+        and @is_true_to_its_links(route)
+        and leads(@links, route.links, @start, @goal)
+        and never_revisits(route.nodes)
+        and if @tolerance == 0.0 { route.cost == @least_cost }
+    }
+  }
+
+  claim if succeeds and result.size < count {
+    every path: List<Int> {
+      if @can_draw(path) { is_listed(result, path) }
+    }
+  }
+
   @routing.draw_distinct(@start, count, edit rng)
 }
 
@@ -220,6 +243,9 @@ pub proof fn cheaper_is_never_less_likely(plan: Plan, cheap: Route, dear: Route)
 
 pub spec fn Plan.is_eligible(self, path: [Int]) -> Bool { @routing.is_eligible(@start, path) }
 
+// The route is eligible, and each of its links has a share of the lottery at its node.
+pub spec fn Plan.can_draw(self, path: [Int]) -> Bool { @routing.can_draw(@start, path) }
+
 pub spec fn Plan.is_true_to_its_links(self, route: Route) -> Bool {
   @routing.is_true_to_its_links(@start, route)
 }
@@ -228,6 +254,16 @@ pub spec fn never_revisits(nodes: [Int]) -> Bool {
   every later in 0..nodes.size {
     every earlier in 0..later { nodes[earlier] != nodes[later] }
   }
+}
+
+pub spec fn all_differ(routes: [Route]) -> Bool {
+  every later in 0..routes.size {
+    every earlier in 0..later { routes[earlier].links != routes[later].links }
+  }
+}
+
+pub spec fn is_listed(routes: [Route], path: [Int]) -> Bool {
+  any route in routes { route.links == path }
 }
 
 // Each is from 0 to 1, so none is NaN, and only a link that leads closer has any chance.

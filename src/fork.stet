@@ -69,6 +69,10 @@ pub fn Fork.holds_tickets(self, at: Size) -> Bool {
   @branches[at].tickets_end > if at == 0 { 0 } else { @branches[at - 1].tickets_end }
 }
 
+pub spec fn Fork.may_take_link(self, number: Int) -> Bool {
+  any i, branch in @branches { branch.link == number and @may_take(i) }
+}
+
 // Gives each exit a chance in proportion to its weight. The weights are in the given unit, and at
 // least one has to be above 0.
 pub fn Fork.new(exits: [Exit], log_unit: F64) -> Fork {

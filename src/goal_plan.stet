@@ -87,6 +87,7 @@ pub fn GoalPlan.draw(self, start: Int, edit rng: Rng) -> Route fails PlanError {
   claim if fails { identical(rng, old rng) }
   claim if succeeds {
     @is_eligible(start, result.links)
+      and @can_draw(start, result.links)
       and @is_true_to_its_links(start, result)
       and leads(@links, result.links, start, @goal)
       and never_revisits(result.nodes)
@@ -101,6 +102,31 @@ pub fn GoalPlan.draw(self, start: Int, edit rng: Rng) -> Route fails PlanError {
 // count.
 pub fn GoalPlan.draw_distinct(self, start: Int, count: Int, edit rng: Rng) -> List<Route>
     fails PlanError | CountError {
+  claim terminates
+  claim never panics
+  claim succeeds == (@serves(start) and count >= 0)
+  claim (fails :bad_start) == not (0 <= start < @node_count)
+  claim (fails :unreachable) == (0 <= start < @node_count and not @serves(start))
+  claim (fails :negative_count) == (@serves(start) and count < 0)
+  claim if fails or count == 0 { identical(rng, old rng) }
+  claim if succeeds { result.size <= count and all_differ(result) }
+  claim if succeeds {
+    every route in result {
+      @is_eligible(start, route.links)
+        and @can_draw(start, route.links)
+        and @is_true_to_its_links(start, route)
+        and leads(@links, route.links, start, @goal)
+        and never_revisits(route.nodes)
+        and if @tolerance == 0.0 { route.cost == @least_cost(start) }
+    }
+  }
+
+  claim if succeeds and result.size < count {
+    every path: List<Int> {
+      if @can_draw(start, path) { is_listed(result, path) }
+    }
+  }
+
   @routing.draw_distinct(@checked(start), count, edit rng)
 }
 
@@ -205,6 +231,10 @@ pub spec fn GoalPlan.serves(self, start: Int) -> Bool { @routing.serves(start) }
 
 pub spec fn GoalPlan.is_eligible(self, start: Int, path: [Int]) -> Bool {
   @serves(start) and @routing.is_eligible(start, path)
+}
+
+pub spec fn GoalPlan.can_draw(self, start: Int, path: [Int]) -> Bool {
+  @serves(start) and @routing.can_draw(start, path)
 }
 
 pub spec fn GoalPlan.is_true_to_its_links(self, start: Int, route: Route) -> Bool {

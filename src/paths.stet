@@ -16,6 +16,11 @@ pub spec fn cost_of(links: [Link], path: [Int]) -> Int {
   path.sum(number => links.get(number)?.cost else 0)
 }
 
+// Both paths have this many links at least, and those are the same.
+pub spec fn agree(a: [Int], b: [Int], steps: Int) -> Bool {
+  steps <= a.size and steps <= b.size and every i in 0..steps { a[i] == b[i] }
+}
+
 // A path of any length, which a `List<Int>` isn't.
 spec data Walk { path: List<Int> }
 

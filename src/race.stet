@@ -13,16 +13,28 @@ pub type Race<Entry: Owned> { runners: Heap<Runner<Entry>>, log_now: F64 }
 
 type Runner<Entry: Owned> { entry: Entry, log_finish: F64 }
 
-pub fn Race.new() -> Race<Entry> { Race { runners: Heap(), log_now: -F64.infinity() } }
+// Those that haven't been drawn yet, in no particular order.
+pub spec fn Race.entries(self) -> [Entry] { @runners.items().map(runner => runner.entry) }
+
+pub fn Race.new() -> Race<Entry> {
+  claim result.entries().size == 0
+
+  Race { runners: Heap(), log_now: -F64.infinity() }
+}
 
 // The weight's logarithm has to be finite.
 pub fn Race.enter(edit self, take entry: Entry, log_weight: F64, edit rng: Rng) {
+  claim is_permutation(@entries(), (old self).entries() + [old entry])
+
   log_wait = unit_wait(edit rng).ln() - log_weight
   @runners.push(Runner { entry, log_finish: log_of_sum(@log_now, log_wait) }, finishes_before)
 }
 
 // Removes and returns one entry, or none if they've all been drawn.
 pub fn Race.next(edit self) -> Entry? {
+  claim (result is none) == ((old self).entries().size == 0)
+  claim if result is some(entry) { is_permutation(@entries() + [entry], (old self).entries()) }
+
   winner = try @runners.pop(finishes_before)
   @log_now = winner.log_finish
   winner.entry

@@ -73,7 +73,7 @@ fn Routing.draw(self, start: Size, edit rng: Rng) -> Route {
   proved require @serves(start)
   claim terminates
   claim never panics
-  claim @is_eligible(start, result.links) and @is_true_to_its_links(start, result)
+  claim @can_draw(start, result.links) and @is_true_to_its_links(start, result)
   claim leads(@links, result.links, start, @goal) and never_revisits(result.nodes)
   claim if @tolerance == 0.0 { @distances[start] == result.cost }
 
@@ -82,15 +82,19 @@ fn Routing.draw(self, start: Size, edit rng: Rng) -> Route {
 
 // Draws one of the routes that begin with these links.
 fn Routing.draw_rest(self, start: Size, take path: List<Int>, edit rng: Rng) -> Route {
-  proved require @serves(start) and @is_begun(start, path)
+  proved require @serves(start) and @can_begin(start, path)
   claim terminates
   claim never panics
-  claim @is_eligible(start, result.links) and @is_true_to_its_links(start, result)
+  claim @can_draw(start, result.links) and @is_true_to_its_links(start, result)
   claim leads(@links, result.links, start, @goal) and never_revisits(result.nodes)
+  claim if @tolerance == 0.0 { @distances[start] == result.cost }
+  claim agree(result.links, old path, (old path).size)
 
+  proof @beginning_is_a_path(start, path)
   var node: Int = if path.last() is some(last) { @links[last].to } else { start }
   while node != @goal {
-    invariant @is_begun(start, path) and node == @node_after(start, path, path.size)
+    invariant @can_begin(start, path) and node == @node_after(start, path, path.size)
+    invariant agree(path, old path, (old path).size) and @serves(node)
     invariant leads(@links, path, start, node)
     invariant if @tolerance == 0.0 {
       cost_of(@links, path) + rank(@distances, node) == rank(@distances, start)
@@ -197,6 +201,19 @@ spec fn Routing.is_begun(self, start: Size, path: [Int]) -> Bool {
 
 spec fn Routing.is_eligible(self, start: Size, path: [Int]) -> Bool {
   @is_begun(start, path) and @node_after(start, path, path.size) == @goal
+}
+
+// Each link also holds some tickets at its fork, so a single draw may begin this way.
+spec fn Routing.can_begin(self, start: Size, path: [Int]) -> Bool {
+  @is_begun(start, path) and every number in path { @may_take(number) }
+}
+
+spec fn Routing.can_draw(self, start: Size, path: [Int]) -> Bool {
+  @can_begin(start, path) and @node_after(start, path, path.size) == @goal
+}
+
+spec fn Routing.may_take(self, number: Int) -> Bool {
+  0 <= number < @links.size and @forks[@links[number].from].may_take_link(number)
 }
 
 spec fn Routing.node_after(self, start: Size, path: [Int], steps: Int) -> Int {
