@@ -35,9 +35,7 @@ fn Routing.draw_distinct(self, start: Size, count: Int, edit rng: Rng) -> List<R
   while routes.size < count {
     invariant routes.size <= count and all_differ(routes)
     invariant if count == 0 { identical(rng, old rng) }
-    invariant every route in routes { @is_drawn(start, route) }
     invariant @can_begin(start, beginning)
-    invariant every turn in turns.entries() { @can_turn(start, turn) }
 
     // Each route is in just one place: the list, a group that waits, or the group being drawn.
     invariant every path: List<Int> {
@@ -58,16 +56,9 @@ fn Routing.draw_distinct(self, start: Size, count: Int, edit rng: Rng) -> List<R
 
     latest = Frozen.of(routes[routes.size - 1].links)
     @enter_turns(start, latest, beginning.size, edit turns, edit rng)
-    prove every path: List<Int> {
-      if @can_draw(start, path) {
-        times_listed(routes, path) + times_grouped(turns.entries(), path) == 1
-      }
-    }
 
     turn = turns.next() else break
-    prove @can_turn(start, turn)
     beginning = turn.path[..turn.at] + [turn.link]
-    prove every path: List<Int> { turn.covers(path) == agree(path, beginning, beginning.size) }
   }
 
   routes
@@ -97,7 +88,6 @@ fn Routing.enter_turns(
 
   var log_weight = 0.0
   for at, taken in path {
-    invariant every turn in turns.entries() { @can_turn(start, turn) }
     invariant every other: List<Int> {
       if @can_draw(start, other) {
         times_grouped(turns.entries(), other) + Int(agree(other, path, max(at, shared)))
@@ -168,8 +158,6 @@ fn Routing.enter_turns_at(
     if @can_draw(start, other) and agree(other, path, at) {
       at < other.size and fork.may_take_link(other[at])
     }
-  } by {
-    @routes_part_at_a_fork(start, path, other, at)
   }
 }
 

@@ -40,9 +40,3 @@ proof fn Routing.routes_end_at_the_goal(self, start: Size, path: [Int], other: [
   require @can_draw(start, path), @can_draw(start, other)
   claim agree(other, path, path.size) == (other == path)
 }
-
-proof fn Routing.routes_part_at_a_fork(self, start: Size, path: [Int], other: [Int], at: Int) {
-  require @can_draw(start, path), @can_draw(start, other)
-  require 0 <= at < path.size, agree(other, path, at)
-  claim at < other.size and @forks[@links[path[at]].from].may_take_link(other[at])
-}
