@@ -20,7 +20,7 @@
 ## Other rules
 - If several things are wrong with the input, the first is reported: for a network its size and then its links in the order given (each one's ends before its cost), for a trip's plan the start, the goal, the tolerance and then reachability, and for a goal's plan the goal and then the tolerance.
 - When I ask a goal's plan for the route along some links, a start that's missing or can't reach the goal is reported as such, whatever the links are.
-- A squad of one leaves my generator just as a single draw does. A larger squad uses more of its numbers than as many single draws would.
+- A squad of one leaves my generator just as a single draw does. A larger squad needn't leave it as that many single draws would.
 - A row of no travelers is still refused if its start or goal is missing.
 - For the same seed, a crowd on a goal's plan gets the loads of a table with the same rows, and a crowd with one start gets those of a plan for that trip.
 - Adding travelers for one goal can change how the loads for another are rounded, since all the goals draw from one generator.

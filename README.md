@@ -35,6 +35,7 @@ demo/main.stet draws walkers' routes across a park, and the grass that a crowd w
 | `Network.new(node_count, links)` | A network that any number of plans can share. It fails if a link names a missing node, or if its cost isn't from 1 to 4,294,967,295. Costs are whole numbers, so scale a length to centimeters, for example. Loops and parallel links are allowed. |
 | `Plan.new(network, start, goal, tolerance)` | A plan for one trip, with its `least_cost`. It fails if an endpoint is missing, the tolerance is negative or NaN, or the goal is unreachable. |
 | `plan.draw(edit rng)` | A random route, with its `nodes`, `links`, `cost`, `probability` and `log_probability`. Use the last on large networks, where one route's probability can be too small for a float. |
+| `plan.draw_distinct(count, edit rng)` | Up to `count` routes, all different (see Different routes for a squad). |
 | `plan.route_along(links)` | The same for a route that you choose, or none if it isn't eligible. |
 | `plan.link_chances()` | For each link, the chance that a route uses it. |
 | `plan.expected_traffic(travelers)` | For each link, how many of a crowd use it on average. |
@@ -65,6 +66,7 @@ Console.print("{gate.loads(crowd, edit rng)}")              // [73, 73, 27, 34]
 | `plan.least_cost(start)` | The cost of a cheapest route. |
 | `plan.average_cost(start)` | Each route's cost, weighted by its probability. |
 | `plan.draw(start, edit rng)` | The route that a plan for that one trip would draw with the same seed. |
+| `plan.draw_distinct(start, count, edit rng)` | The different routes that such a plan would draw with the same seed. |
 | `plan.route_along(start, links)` | The route that you choose, or none if it isn't eligible. |
 | `plan.expected_traffic(crowd)` | For each link, how many of the crowd use it on average. |
 | `plan.loads(crowd, edit rng)` | For each link, a whole number of travelers. |
@@ -107,6 +109,25 @@ A bad table never panics. It fails with a `TableError`, which is the first of th
 | `:bad_row(number, fault)` | This is the first row with a `:bad_start`, a `:bad_goal`, a `:negative_count` or a `:total_too_high`, checked in that order. All the rows together may have 2^63 - 1 travelers. |
 | `:unreachable(numbers)` | These are all the rows whose travelers can't reach their goal, in order. |
 
+## Different routes for a squad
+Separate draws often repeat a route. `draw_distinct` gives each guard a route of their own, from either kind of plan.
+
+```stet
+for guard, way in plan.draw_distinct(2, edit rng) {
+  // Guard 0 takes [0, 1, 3], and guard 1 takes [0, 2, 3].
+  Console.print("Guard {guard} takes {way.nodes}")
+}
+
+// The town has only two routes from node 0, so four guards would have to share.
+Console.print("{gate.draw_distinct(start: 0, count: 4, edit rng).size}")  // 2
+```
+
+- Two routes are different if their links are, so parallel links count. Different routes may share some links.
+- The first route is the one that `draw` would give. Each later one is drawn from those that aren't in the list yet, in proportion to their probabilities. For the same seed, a higher count only adds to the end.
+- Each route carries the probability that it has in a single draw, wherever it is in the list.
+- **The list is shorter than the count if the routes run out.** It only has routes that `draw` could give, so at a tolerance of 0 those are the cheapest ones, and a very low tolerance rules out long detours too (see Precision).
+- A count of 0 gives an empty list, and a negative one fails with a `CountError`, `:negative_count`. A goal's plan checks the start first. None of these touches your generator.
+
 ## Which routes, and how often
 A route is *eligible* if each of its links leads closer to the goal, which means to a node whose least cost to the goal is strictly lower. So a link between two equally distant nodes is never taken, however high the tolerance. A route's probability is in proportion to e^(-cost / tolerance). This is Dial's method of traffic assignment.
 
@@ -116,18 +137,19 @@ A route is *eligible* if each of its links leads closer to the goal, which means
 - On a grid of two-way links that all cost the same, every eligible route is a cheapest one, so the tolerance changes nothing. Vary the costs to get detours.
 
 ## Precision
-Chances are floats, and each fork on a route adds a few roundings to their error. Draws and loads then round a link's chance at its node down to a multiple of about 2^-62, so a rarer link is never taken, though its chance is still reported. In the largest crowd, of 2^63 - 1, a rare link can be two travelers short of its expected traffic.
+Chances are floats, and each fork on a route adds a few roundings to their error. Draws and loads then round a link's chance at its node down to a multiple of about 2^-62, so a rarer link is never taken, though its chance is still reported. A squad doesn't take it either, even when the other routes have run out. In the largest crowd, of 2^63 - 1, a rare link can be two travelers short of its expected traffic.
 
 ## What's proved
 - Making a network, a plan or a table, and each of their calls above, always ends and never panics, apart from a negative number of travelers in a plan for one trip. That holds for bad input too, which is refused, but not if memory runs out.
 - A drawn route goes from the start to the goal along your links, is eligible, and visits no node twice. Its nodes and cost are those of its links. At a tolerance of 0, it's a cheapest route.
+- All of that holds for each route in a squad's list too, and no two of them have the same links. The list is never longer than the count, and is only shorter if it has every route that a single draw could give. A count is refused exactly when it's negative, after a goal's plan has checked the start. A refusal or a count of 0 leaves the generator as it was. Which routes are chosen, in what order and how often, is only tested.
 - The distances that decide which links lead closer are the true least costs. Some path costs exactly the least cost that a plan or a table gives, and none costs less.
 - At each node that a route can get to, a plan keeps every link that leads closer, and keeps it once. So no eligible route is left out of the plan. Each link's share of the lottery at its node matches its chance there, to the precision above. That the chance is right, and that the lottery is drawn fairly, is only tested.
 - The probability that a route carries depends only on its cost, so eligible routes of equal cost carry exactly the same one. A cheaper route never has a lower `log_probability`, and none is above 0. That `probability` keeps that order, and that routes are drawn that often, is only tested.
 - A link's chance is from 0 to 1, and its expected traffic is from 0 to the whole crowd, so neither is ever NaN. Both are 0 unless the link leads closer. The upper limits hold because a sum that rounding takes past them is cut back. Of a table's expected traffic, it's only proved that it's never negative or NaN.
 - In a crowd's loads, everyone leaves their own start and reaches the goal, and nobody is lost or invented at any node. No load is negative or larger than the crowd, and only links that lead closer have one.
 - A table's loads are the sum of one such set for each goal, which carries exactly the rows that have that goal.
-- From any start, a goal's plan has the same least cost and eligible routes as a plan for that one trip. That their probabilities and draws are the same is only tested.
+- From any start, a goal's plan has the same least cost and eligible routes as a plan for that one trip. That their probabilities, draws and squads are the same is only tested.
 - A table or a crowd is refused exactly when the rules above say so, with the error that they give. A row has no costs exactly when no path leads to its goal. A goal's plan leaves the generator as it was when it refuses a call, and a table is refused before it's given one.
 - A goal is reported as unreachable only if no path at all leads to it. Nothing can be drawn for such a trip.
 - A network is refused exactly when it breaks the limits above, or its number of nodes or links isn't from 0 to 2^30. A link that's reported is the first bad one, and has the fault that's named. `route_along` accepts exactly the eligible routes.
@@ -147,6 +169,8 @@ The values of the probabilities, link chances, expected traffic and average cost
 
 Generated tests also check that a goal's plan has the probabilities and draws of a trip's plan to the last bit, that travelers who meet are pooled, and that loads don't depend on how travelers are divided into rows.
 
+For squads, they check that the first route is the single draw's, that a higher count only adds to the end, and that both kinds of plan give the same list. How often each route comes next, after each beginning of a list, is compared with the model.
+
 ## Speed
 Making a plan searches the whole network once, even for a short trip, so keep a plan and draw from it many times. A draw only visits its own route, and loads visit each link at most once, however large the crowd. Every node takes about 80 bytes, even if it has no links, so number them without gaps. bench/main.stet times a grid of a million nodes and four million links, in about 350 MB:
 
@@ -155,5 +179,7 @@ Making a plan searches the whole network once, even for a short trip, so keep a 
 | 140 ms | 670 ms | 0.7 ms | 60 ms | 70 ms |
 
 On that grid, a goal's plan takes 700 ms. After that, a start's costs are looked up, and its routes take as long as from a trip's plan. For a crowd from all million nodes, the expected traffic takes 90 ms and the loads 150 ms.
+
+A squad's routes take two or three times as long as single draws, however rare the ones that are left. On a grid of 300 by 300, 100 routes from corner to corner take 10 ms (test/squad.stet). The call also holds some 40 bytes for each way to turn off its routes, so it's slower and larger where nodes have thousands of links.
 
 A table searches the network once for each different goal when it's made, and again at each call of `loads`. It holds a copy of the network and its rows, but only one goal's plan at a time. test/study.stet has 40,000 rows and 200 goals, on a grid of 300 by 300. Making that table takes 10 s, and so do its loads. It needs under 50 MB, which is about 5% more than for one goal.

@@ -27,6 +27,9 @@ test "the README's examples give what they say" {
   expect study.loads(edit rng) == [94, 74, 26, 26]
   expect study.least_costs == [40, 20, none] and study.average_costs[0]?.to_fixed(1) == "42.7"
   expect TripTable.new(town, rows_of([(0, 9, 1)]), 10.0) fails :bad_row(0, :bad_goal)
+
+  expect plan.draw_distinct(2, edit rng).map(way => way.nodes) == [[0, 1, 3], [0, 2, 3]]
+  expect gate.draw_distinct(start: 0, count: 4, edit rng).size == 2
 }
 
 test "a negative number of travelers panics, and gets no answer" {
