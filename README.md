@@ -125,7 +125,7 @@ Console.print("{gate.draw_distinct(start: 0, count: 4, edit rng).size}")  // 2
 - Two routes are different if their links are, so parallel links count. Different routes may share some links.
 - The first route is the one that `draw` would give. Each later one is drawn from those that aren't in the list yet, in proportion to their probabilities. For the same seed, a higher count only adds to the end.
 - Each route carries the probability that it has in a single draw, wherever it is in the list.
-- **The list is shorter than the count if the routes run out.** It only has routes that `draw` could give, so at a tolerance of 0 those are the cheapest ones, and a very low tolerance rules out long detours too (see Precision).
+- **The list is shorter than the count if the routes run out.** It only has routes that `draw` could give, so at a tolerance of 0 those are the cheapest ones. At other tolerances, a long detour can be too rare to draw, such as a second bridge that costs over 43 tolerances more than the first (see Precision).
 - A count of 0 gives an empty list, and a negative one fails with a `CountError`, `:negative_count`. A goal's plan checks the start first. None of these touches your generator.
 
 ## Which routes, and how often
@@ -137,22 +137,36 @@ A route is *eligible* if each of its links leads closer to the goal, which means
 - On a grid of two-way links that all cost the same, every eligible route is a cheapest one, so the tolerance changes nothing. Vary the costs to get detours.
 
 ## Precision
-Chances are floats, and each fork on a route adds a few roundings to their error. Draws and loads then round a link's chance at its node down to a multiple of about 2^-62, so a rarer link is never taken, though its chance is still reported. A squad doesn't take it either, even when the other routes have run out. In the largest crowd, of 2^63 - 1, a rare link can be two travelers short of its expected traffic.
+Chances are floats, and each fork on a route adds a few roundings to their error. Draws and loads then round a link's chance at its node down to a multiple of about 2^-62, so a rarer link is never taken, though its chance is still reported. A squad doesn't take it either, even when the other routes have run out. The limit is for each link and not for a whole route, so a squad may skip a route with one long detour, and take a dearer one with several short detours. In the largest crowd, of 2^63 - 1, a rare link can be two travelers short of its expected traffic.
 
 ## What's proved
-- Making a network, a plan or a table, and each of their calls above, always ends and never panics, apart from a negative number of travelers in a plan for one trip. That holds for bad input too, which is refused, but not if memory runs out.
+The rules below are proved for every input. How often each route is drawn, and the values of the probabilities and averages, are only tested (see the next section).
+
+**Routes**
 - A drawn route goes from the start to the goal along your links, is eligible, and visits no node twice. Its nodes and cost are those of its links. At a tolerance of 0, it's a cheapest route.
-- All of that holds for each route in a squad's list too, and no two of them have the same links. The list is never longer than the count, and is only shorter if it has every route that a single draw could give. A count is refused exactly when it's negative, after a goal's plan has checked the start. A refusal or a count of 0 leaves the generator as it was. Which routes are chosen, in what order and how often, is only tested.
-- The distances that decide which links lead closer are the true least costs. Some path costs exactly the least cost that a plan or a table gives, and none costs less.
-- At each node that a route can get to, a plan keeps every link that leads closer, and keeps it once. So no eligible route is left out of the plan. Each link's share of the lottery at its node matches its chance there, to the precision above. That the chance is right, and that the lottery is drawn fairly, is only tested.
-- The probability that a route carries depends only on its cost, so eligible routes of equal cost carry exactly the same one. A cheaper route never has a lower `log_probability`, and none is above 0. That `probability` keeps that order, and that routes are drawn that often, is only tested.
+- The least costs that a plan or a table gives are the true ones, and so are those that decide which links lead closer.
+- A plan leaves out no eligible route, and counts none twice. That doesn't mean that each can be drawn (see Precision). `route_along` accepts exactly the eligible routes.
+- At each node, a plan divides its random numbers among the links by their chances, to the precision above.
+- Eligible routes of equal cost carry exactly the same probability. A cheaper route never has a lower `log_probability`, and none is above 0. That `probability` keeps the same order is only tested.
+- From any start, a goal's plan has the same least cost and eligible routes as a plan for that one trip. That their probabilities, draws and squads are the same is only tested.
+
+**Squads**
+- Each route in the list follows the rules above, and no two have the same links.
+- The list is never longer than the count. If it's shorter, it has every route that `draw` could give, which may not be every eligible route.
+- Which routes are chosen, and in what order, is only tested.
+
+**Traffic and loads**
 - A link's chance is from 0 to 1, and its expected traffic is from 0 to the whole crowd, so neither is ever NaN. Both are 0 unless the link leads closer. The upper limits hold because a sum that rounding takes past them is cut back. Of a table's expected traffic, it's only proved that it's never negative or NaN.
 - In a crowd's loads, everyone leaves their own start and reaches the goal, and nobody is lost or invented at any node. No load is negative or larger than the crowd, and only links that lead closer have one.
-- A table's loads are the sum of one such set for each goal, which carries exactly the rows that have that goal.
-- From any start, a goal's plan has the same least cost and eligible routes as a plan for that one trip. That their probabilities, draws and squads are the same is only tested.
-- A table or a crowd is refused exactly when the rules above say so, with the error that they give. A row has no costs exactly when no path leads to its goal. A goal's plan leaves the generator as it was when it refuses a call, and a table is refused before it's given one.
-- A goal is reported as unreachable only if no path at all leads to it. Nothing can be drawn for such a trip.
-- A network is refused exactly when it breaks the limits above, or its number of nodes or links isn't from 0 to 2^30. A link that's reported is the first bad one, and has the fault that's named. `route_along` accepts exactly the eligible routes.
+- A table's loads are the sum of such loads for each goal, made from exactly the rows that have that goal.
+
+**Bad input**
+- Every call above ends and never panics, even on bad input. The two exceptions are a negative number of travelers in a plan for one trip, and running out of memory.
+- A goal is reported as unreachable only if no path at all leads to it, and nothing can be drawn for such a trip. A table's row has no costs exactly when no path leads to its goal.
+- A network is refused exactly when it breaks the limits above, or its number of nodes or links isn't from 0 to 2^30. A link that's reported is the first bad one, and has the fault that's named.
+- A table or a crowd is refused exactly when the rules above say so, with the error that they give.
+- A squad's count is refused exactly when it's negative, after a goal's plan has checked the start.
+- A refused call leaves your generator as it was, and so does a count of 0.
 
 The proofs rely on the claims of Stet's standard library, and of its `graph` and `random` packages. They stop at `exp` and `ln`, whose values the prover can't follow, so src/logarithms.stet holds those to their ranges. That this never changes a value is tested.
 
