@@ -22,3 +22,11 @@ check() {
 }
 
 examples 1 1 | check first
+
+# The later examples go on from the first, inside its main.
+{
+  echo "import local/detours { CrowdRow, GoalPlan, Link, Network, Plan, TripRow, TripTable }"
+  examples 1 1 | sed '1d; $d'
+  examples 2 99 | sed 's/^./  &/'
+  echo "}"
+} | check together
