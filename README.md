@@ -185,6 +185,8 @@ Generated tests also check that a goal's plan has the probabilities and draws of
 
 For squads, they check that the first route is the single draw's, that a higher count only adds to the end, and that both kinds of plan give the same list. How often each route comes next, after each beginning of a list, is compared with the model.
 
+Your release proves the claims that it relies on again. test/release.sh releases the examples above in a new program, and slow/release_each_call.sh does so for each call.
+
 ## Speed
 Making a plan searches the whole network once, even for a short trip, so keep a plan and draw from it many times. A draw only visits its own route, and loads visit each link at most once, however large the crowd. Every node takes about 80 bytes, even if it has no links, so number them without gaps. bench/main.stet times a grid of a million nodes and four million links, in about 350 MB:
 

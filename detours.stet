@@ -4,7 +4,7 @@
 pub module
 
 part src/routing, src/squad, src/crowd, src/goal_plan, src/trip_table
-part src/lemmas/goals, src/lemmas/turns
+part src/lemmas/goals, src/lemmas/loads, src/lemmas/turns
 
 import random { Rng }
 import ./src/fork { Fork }

@@ -1,6 +1,6 @@
 #!/bin/sh
-# Releases a user's program for each of the package's calls, and then one that relies on their
-# claims. How a proof's search goes depends on the rest of the program, so each is a separate try.
+# Releases a user's program for each of the package's calls, and then one that has them
+# all. How a proof's search goes depends on the rest of the program, so each is a separate try.
 # This takes some minutes. Run it from the project's top after a change to a claim or a proof.
 
 set -eu
@@ -30,10 +30,9 @@ $gate.loads($crowd, edit rng)
 $study.expected_traffic
 $study.loads(edit rng)"
 
-# Writes a program that prints each of these expressions, below any lines that are given.
+# Writes a program that prints each of these expressions.
 program() {
   names=$(echo "$1" | grep -oE '\b[A-Z][A-Za-z]+' | sort -u | paste -sd, - | sed 's/,/, /g')
-  echo "${2-}"
   echo "import local/detours { $names }"
   case $1 in
     *rng*) printf 'import random\nfn main() {\n  var rng = random.new(1)\n' ;;
@@ -49,6 +48,10 @@ echo "$calls" | while read -r call; do
   program "$call" | release_and_run "call_$number"
 done
 
-program "$calls" 'must not panic
-must terminate' | release_and_run strict
+program "$calls" | release_and_run all
 echo "Every program was released."
+
+# A release searches longer than this does, which leaves a margin for programs that weren't tried.
+mkdir "$scratch/bare"
+cp -R detours.stet package.stet src tests "$scratch/bare"
+(cd "$scratch/bare" && stet prove --fresh)

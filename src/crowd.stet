@@ -128,11 +128,15 @@ fn add_load(links: [Link], edit loads: List<Int>, number: Size, count: Int) {
   claim every node: Int {
     arrivals(links, loads, node)
       == arrivals(links, old loads, node) + only_at(links[number].to, node, count)
+  } by {
+    one_load_changes_one_term(links, old loads, loads, number, node)
   }
 
   claim every node: Int {
     departures(links, loads, node)
       == departures(links, old loads, node) + only_at(links[number].from, node, count)
+  } by {
+    one_load_changes_one_term(links, old loads, loads, number, node)
   }
 
   loads[number] += count

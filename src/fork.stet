@@ -32,7 +32,8 @@ pub type Fork {
   pub readonly branches: List<Branch>,
   pub readonly log_unit: F64,
   pub readonly log_weight: F64,
-} where branches.is_empty() or branches[branches.size - 1].tickets_end > 0
+}
+  claim @branches.is_empty() or @branches[@branches.size - 1].tickets_end > 0
   claim every i, branch in @branches { tickets_start(@branches, i) <= branch.tickets_end }
   claim every branch in @branches { 0.0 <= branch.chance <= 1.0 }
 
@@ -102,6 +103,8 @@ pub fn Fork.new(exits: [Exit], log_unit: F64) -> Fork {
   prove any i in 0..exits.size { weights[i] == 1.0 }
   prove every i, exit in exits {
     if exit.log_weight == -F64.infinity() { weights[i] == 0.0 }
+  } by {
+    nothing_stays_nothing(exit.log_weight, heaviest)  // This keeps the search short.
   }
 
   prove 1.0 <= total <= max_total
@@ -129,6 +132,7 @@ pub fn Fork.new(exits: [Exit], log_unit: F64) -> Fork {
 
     proof sum_grows(weights, i, weights.size)
     proof sum_grows(weights, i + 1, weights.size)
+    proof heaviest_has_a_chance(weights[i], total)  // This keeps the search short.
     chance = weights[i] / total
     tickets = tickets_for(chance)
     proof stays_within_rounding(tickets_end, tickets, sum_up_to(weights, i), weights[i], total, i)
@@ -136,7 +140,17 @@ pub fn Fork.new(exits: [Exit], log_unit: F64) -> Fork {
     branches.push(Branch { link: exit.link, chance, tickets_end })
   }
 
-  Fork { branches, log_unit, log_weight: heaviest + log_of_total(total) }
+  log_total = log_of_total(total)
+
+  // This keeps the search for the last two claims short.
+  prove every exit in exits {
+    exit.log_weight <= heaviest + log_total
+      and if exit.log_weight == heaviest { heaviest + log_total <= exit.log_weight + max_log_total }
+  } by {
+    total_is_near_the_heaviest(exit.log_weight, heaviest, log_total)
+  }
+
+  Fork { branches, log_unit, log_weight: heaviest + log_total }
 }
 
 pub fn heaviest_of(exits: [Exit]) -> F64 {

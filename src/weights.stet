@@ -172,6 +172,9 @@ fn fork_among(
 
   heaviest = heaviest_of(rough)
   prove 0.0 <= heaviest <= max_log_weight
+
+  // The unit keeps this bound, which is far quicker to find here than at the end.
+  prove any next in forks { heaviest <= next.log_unit + max_unit_step }
   log_unit = heaviest.floor()
   proof floor_is_near(heaviest)
   exits = exits_among(numbers, links, distances, forks, tolerance, log_unit)
@@ -195,9 +198,25 @@ fn fork_among(
     if log_unit == 0.0 and is_cheapest_way_on(links[number], distances) {
       exits[i].log_weight >= 0.0
     }
+  } by {
+    // Without this step, the search is long enough that it might fail in a user's program.
+    cheapest_weighs_at_least_one(
+      log_weight_of(detour_of(links[numbers[i]], distances), tolerance),
+      forks[links[numbers[i]].to],
+      log_unit,
+    )
   }
 
-  Fork.new(exits, log_unit)
+  // These steps keep the search for the last two claims short.
+  fork = Fork.new(exits, log_unit)
+  prove every exit in exits { exit.log_weight + max_log_total <= max_log_total + 1.5 } by {
+    adding_keeps_the_limit(exit.log_weight)
+  }
+
+  prove -0.5 <= fork.log_weight <= max_log_total + 1.5
+  prove if log_unit == 0.0 { fork.log_weight >= 0.0 }
+  proof near_its_unit_is_in_range(fork)
+  fork
 }
 
 fn exits_among(

@@ -19,7 +19,7 @@ proof fn limit_leaves_room(steps: Int) {
   }
 }
 
-// In these two, `step` is the log weight of a link, and `next` is the fork that it leads to.
+// In these three, `step` is the log weight of a link, and `next` is the fork that it leads to.
 proof fn rough_weight_is_in_range(step: F64, next: Fork) {
   require step <= 0.0, is_in_range(next), next.log_unit <= max_log_unit
   claim step + next.log_weight_in(0.0) <= next.log_unit + max_unit_step <= max_log_weight
@@ -39,6 +39,22 @@ proof fn weight_is_near_its_unit(step: F64, next: Fork, log_unit: F64) {
   claim if rough >= log_unit { step + next.log_weight_in(log_unit) >= -0.5 } by {
     cases step < -1e13
   }
+}
+
+proof fn cheapest_weighs_at_least_one(step: F64, next: Fork, log_unit: F64) {
+  require is_in_range(next)
+  claim if step == 0.0 and log_unit == 0.0 { step + next.log_weight_in(log_unit) >= 0.0 }
+}
+
+proof fn adding_keeps_the_limit(log_weight: F64) {
+  require log_weight <= 1.5
+  claim log_weight + max_log_total <= max_log_total + 1.5
+}
+
+proof fn near_its_unit_is_in_range(fork: Fork) {
+  require -0.5 <= fork.log_weight <= max_log_total + 1.5
+  require fork.log_unit >= 1.0 or (fork.log_unit == 0.0 and fork.log_weight >= 0.0)
+  claim is_in_range(fork)
 }
 
 proof fn floor_is_near(x: F64) {

@@ -13,6 +13,27 @@ proof fn sum_grows(weights: [F64], few: Int, many: Int) {
   claim 0.0 <= sum_up_to(weights, few) <= sum_up_to(weights, many)
 }
 
+proof fn nothing_stays_nothing(log_weight: F64, heaviest: F64) {
+  require heaviest >= -max_log_weight
+  claim if log_weight == -F64.infinity() { log_weight - heaviest == -F64.infinity() }
+}
+
+proof fn heaviest_has_a_chance(weight: F64, total: F64) {
+  require 1.0 <= total <= max_total
+  claim if weight == 1.0 { weight / total >= 1e-10 }
+}
+
+proof fn total_is_near_the_heaviest(log_weight: F64, heaviest: F64, log_total: F64) {
+  require log_weight <= heaviest, -max_log_weight <= heaviest <= max_log_weight
+  require 0.0 <= log_total <= max_log_total
+  claim log_weight <= heaviest + log_total
+  claim if log_weight == heaviest { heaviest + log_total <= log_weight + max_log_total } by {
+    // Equal floats may differ in the sign of a zero, which makes no difference to this sum.
+    prove heaviest + max_log_total == log_weight + max_log_total
+    prove heaviest + log_total <= heaviest + max_log_total
+  }
+}
+
 // One more branch adds less than 1e-12 to the error in the tickets, and there are at most 2^30.
 proof fn stays_within_rounding(
   held: Int,
