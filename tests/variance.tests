@@ -1,0 +1,59 @@
+// How much loads vary from one seed to the next.
+
+import detours { CrowdRow, GoalPlan, Link, Network, Plan, TripTable }
+import random
+import ./maps { network_of, rows_of }
+
+const seeds = 10_000
+
+// Links 0 and 1 are streets from nodes 1 and 2 to node 3. The rest are doors from node 0, which
+// open on the two streets by turns.
+fn stadium(doors: Size, second_street: Int) -> Network {
+  network_of(
+    4,
+    [(1, 3, 20), (2, 3, second_street)] + List.filled_by(doors, i => (0, 1 + i % 2, 20)),
+  )
+}
+
+type Planner = trip | goal | table
+
+// The loads for each seed, from node 0 to node 3.
+fn crowds(planner: Planner, map: Network, travelers: Int) -> List<List<Int>> {
+  plan = Plan.new(map, 0, 3, 10.0)
+  gate = GoalPlan.new(map, 3, 10.0)
+  study = TripTable.new(map, rows_of([(0, 3, travelers)]), 10.0)
+  List.filled_by(seeds, seed => {
+    var rng = random.new(seed)
+    match planner {
+      :trip => plan.loads(travelers, edit rng)
+      :goal => gate.loads([CrowdRow { start: 0, travelers }], edit rng)
+      :table => study.loads(edit rng)
+    }
+  })
+}
+
+// Sampling moves the average by about 1% of the deviation, and the deviation by less.
+fn expect_first_street(samples: [List<Int>], average: F64, deviation: F64) {
+  var sum = 0.0, squares = 0.0
+  for loads in samples {
+    sum += F64(loads[0])
+    squares += (F64(loads[0]) - average).powi(2)
+  }
+
+  expect (sum / F64(seeds)).is_near(average, 0.04 * deviation)
+  expect (squares / F64(seeds)).sqrt() <= 1.03 * deviation
+}
+
+test "doors that open on two streets by turns don't send a whole crowd down one" {
+  samples = crowds(each(Planner.all), stadium(100, 30), 50)
+  expect_first_street(samples, average: 36.55, deviation: 3.14)
+  expect samples.all(loads => loads[2..].all(load => load is 0 | 1))
+}
+
+test "nor do they when the streets cost the same" {
+  planner = each(Planner.all)
+  samples = crowds(planner, stadium(100, 20), 150)
+  expect_first_street(samples, average: 75.0, deviation: 6.12)
+  expect samples.all(loads => loads[2..].all(load => load is 1 | 2))
+  expect_first_street(crowds(planner, stadium(20, 20), 10), average: 5.0, deviation: 1.58)
+}
