@@ -106,6 +106,20 @@ pub fn traffic(links: [Link], rows: [TripRow], tolerance: F64) -> List<F64> {
   totals
 }
 
+// The variance of each link's load, if each traveler draws a route alone.
+pub fn lone_variances(links: [Link], rows: [TripRow], tolerance: F64) -> List<F64> {
+  var totals = List.filled(links.size, 0.0)
+  for row in rows {
+    routes = ways(links, row.start, row.goal, tolerance)
+    for link in 0..links.size {
+      chance = chance_of(link, routes)
+      totals[link] += F64(row.travelers) * chance * (1.0 - chance).abs()
+    }
+  }
+
+  totals
+}
+
 // Why a table with a good tolerance is refused, if it is.
 pub fn refusal(node_count: Int, links: [Link], rows: [TripRow]) -> TableError? {
   var total: i128 = 0
@@ -168,4 +182,11 @@ pub fn is_same_logarithm(found: F64, expected: F64) -> Bool {
 pub fn is_plausible(count: Int, draws: Int, probability: F64) -> Bool {
   mean = F64(draws) * probability
   F64(count).is_near(mean, 7.0 * (mean * (1.0 - probability)).sqrt() + 16.0)
+}
+
+// Whether counts whose squared errors have this sum could have no more than this variance. The margin
+// is the one above, for a square of a binomial count.
+pub fn is_within_variance(squares: F64, draws: Int, variance: F64) -> Bool {
+  spread = (F64(draws) * (2.0 * variance * variance + variance)).sqrt()
+  squares <= F64(draws) * variance + 7.0 * spread + 16.0
 }

@@ -1,8 +1,9 @@
 // How much loads vary from one seed to the next.
 
-import detours { CrowdRow, GoalPlan, Link, Network, Plan, TripTable }
+import detours { CrowdRow, GoalPlan, Network, Plan, TripRow, TripTable }
 import random
-import ./maps { network_of, rows_of }
+import ./maps { Node, Town, network_of, rows_of, town_size }
+import ./model
 
 const seeds = 10_000
 
@@ -56,4 +57,39 @@ test "nor do they when the streets cost the same" {
   expect_first_street(samples, average: 75.0, deviation: 6.12)
   expect samples.all(loads => loads[2..].all(load => load is 1 | 2))
   expect_first_street(crowds(planner, stadium(20, 20), 10), average: 5.0, deviation: 1.58)
+}
+
+type Copies = Int where 1 <= it <= 20
+type Party = Int where 1 <= it <= 40
+
+fn expect_no_more_variance(map: Network, rows: [TripRow], tolerance: F64, seed: Int) {
+  study = TripTable.new(map, rows, tolerance)
+  var rng = random.new(seed), squares = List.filled(map.links.size, 0.0)
+  for _ in 0..300 {
+    for link, load in study.loads(edit rng) {
+      squares[link] += (F64(load) - study.expected_traffic[link]).powi(2)
+    }
+  }
+
+  for link, variance in model.lone_variances(map.links, rows, tolerance) {
+    expect model.is_within_variance(squares[link], 300, variance)
+  }
+}
+
+// One node's links are listed over and over, so that many shares lead to the same links further on.
+test "no link's load varies more than it would if each traveler drew a route alone" (
+  town: Town,
+  hub: Node,
+  copies: Copies,
+  party: Party,
+  others: (Node, Party),
+  seed: Int,
+) {
+  set_time_limit(120s)
+  doors = town.links().filter(link => link.from == hub)
+  map = Network.new(town_size, town.links() + List.filled(copies, doors).flat_map(same => same))
+  for goal in 0..town_size {
+    rows = town.rows([(hub, goal, :many(party)), (others.0, goal, :many(others.1))])
+    expect_no_more_variance(map, rows, town.tolerance(), seed)
+  }
 }
