@@ -17,6 +17,7 @@
 10. Every route in a squad's list is eligible, and no two have the same links.
 11. For the same start, count and seed, a goal's plan gives the same list as a plan for that one trip.
 12. A program that uses any of the package's calls can be released.
+13. From seed to seed, no link's load has a larger variance than it would if each traveler drew a route alone.
 
 ## Other rules
 - If several things are wrong with the input, the first is reported: for a network its size and then its links in the order given (each one's ends before its cost), for a trip's plan the start, the goal, the tolerance and then reachability, and for a goal's plan the goal and then the tolerance.

@@ -39,7 +39,7 @@ demo/main.stet draws walkers' routes across a park, and the grass that a crowd w
 | `plan.route_along(links)` | The same for a route that you choose, or none if it isn't eligible. |
 | `plan.link_chances()` | For each link, the chance that a route uses it. |
 | `plan.expected_traffic(travelers)` | For each link, how many of a crowd use it on average. |
-| `plan.loads(travelers, edit rng)` | For each link, a whole number of travelers. Each node's arrivals are shared among its links, and rounded up or down at random, so the loads average to the expected traffic (see Precision). |
+| `plan.loads(travelers, edit rng)` | For each link, a whole number of travelers. Each node's arrivals are shared among its links, and rounded up or down at random, so the loads average to the expected traffic (see Precision). However the links are listed, no load varies more from seed to seed than it would if each traveler drew a route alone. |
 
 In these calls, a negative number of travelers is the caller's mistake, and panics. If the start is the goal, the only route is the empty one.
 
@@ -84,7 +84,7 @@ rows = [
 ]
 study = TripTable.new(town, rows, tolerance: 10.0)
 Console.print(study.expected_traffic[0].to_fixed(1))  // 93.1
-Console.print("{study.loads(edit rng)}")              // [94, 74, 26, 26]
+Console.print("{study.loads(edit rng)}")              // [93, 73, 27, 27]
 for number, least in study.least_costs {
   if least is some(cost) and study.average_costs[number] is some(average) {
     // Row 0 gives "40 at least, 42.7 on average". Row 2 has no costs.
@@ -173,7 +173,7 @@ The proofs rely on the claims of Stet's standard library, and of its `graph` and
 The only run-time check that can fail is that a trip's plan isn't given a negative number of travelers. The other guards, which `stet add` counts, are proved never to.
 
 ## What's only tested
-The values of the probabilities, link chances, expected traffic and average costs, how often each route is drawn, and how near the loads are to the expected traffic. The tests compare them with:
+The values of the probabilities, link chances, expected traffic and average costs, how often each route is drawn, how near the loads are to the expected traffic, and how much they vary. The tests compare them with:
 - A model that lists every route of a small network, for every start and goal, with costs up to the largest allowed and tolerances from 0 to infinity. Even a tiny probability or chance has to match to 10 digits.
 - The formula itself, for detours from 1 to over 2^32.
 - Each other, in a city of 400 corners whose costs are in centimeters.
@@ -182,6 +182,8 @@ The values of the probabilities, link chances, expected traffic and average cost
 - For a table of 40,000 rows, its total cost by links and by rows, which have to match to 10 digits (test/study.stet).
 
 Generated tests also check that a goal's plan has the probabilities and draws of a trip's plan to the last bit, that travelers who meet are pooled, and that loads don't depend on how travelers are divided into rows.
+
+For the loads' variance, they go through every outcome at one node with its exact chance, and sample whole networks whose links repeat in a pattern. Both are compared with separate draws.
 
 For squads, they check that the first route is the single draw's, that a higher count only adds to the end, and that both kinds of plan give the same list. How often each route comes next, after each beginning of a list, is compared with the model.
 

@@ -27,6 +27,8 @@ pub data Exit { link: Size, log_weight: F64 }
 // where those of the branch before it end.
 pub data Branch { link: Size, chance: F64, tickets_end: Int }
 
+data Odds { ways: Int, out_of: Int } where 0 < ways < out_of
+
 // The weight is the total for all the routes from this node to the goal, in the fork's unit.
 pub type Fork {
   pub readonly branches: List<Branch>,
@@ -34,7 +36,7 @@ pub type Fork {
   pub readonly log_weight: F64,
 }
   claim @branches.is_empty() or @branches[@branches.size - 1].tickets_end > 0
-  claim every i, branch in @branches { tickets_start(@branches, i) <= branch.tickets_end }
+  claim every i, branch in @branches { 0 <= tickets_start(@branches, i) <= branch.tickets_end }
   claim every branch in @branches { 0.0 <= branch.chance <= 1.0 }
 
 spec fn tickets_start(branches: [Branch], at: Int) -> Int {
@@ -67,7 +69,7 @@ pub fn Fork.holds_tickets(self, at: Size) -> Bool {
   require at < @branches.size
   claim result == @may_take(at)
 
-  @branches[at].tickets_end > if at == 0 { 0 } else { @branches[at - 1].tickets_end }
+  @tickets_of(at) > 0
 }
 
 pub spec fn Fork.may_take_link(self, number: Int) -> Bool {
@@ -218,38 +220,57 @@ pub fn Fork.pick(self, edit rng: Rng) -> Branch {
 // or down at random so that it's right on average.
 pub fn Fork.split(self, travelers: Int, edit rng: Rng) -> List<Int> {
   require not @is_end(), travelers >= 0
+  claim never panics
   claim result.size == @branches.size and result.sum() == travelers
   claim every share in result { share >= 0 }
   claim every i, share in result { @is_fair_share(i, share, travelers) }
 
-  @split_from(travelers, rng.below(@ticket_count()))
+  @split_by(travelers, odds => rng.below(odds.out_of) < odds.ways)
 }
 
-// Spreads the travelers evenly over the tickets, and shifts them all by the same random offset.
-fn Fork.split_from(self, travelers: Int, offset: Int) -> List<Int> {
-  require not @is_end(), travelers >= 0, 0 <= offset < @ticket_count()
+// Rounds each share down, and settles the fractions that are left two at a time, each pair by a
+// draw of its own. This is the pivotal method. However the branches are grouped further on, it
+// never varies more than separate draws would (Chauvet, 2017). One draw for all the branches could
+// round up all those that lead the same way.
+fn Fork.split_by(self, travelers: Int, happens: fn(Odds) -> Bool) -> List<Int> {
+  require not @is_end(), travelers >= 0
+  claim never panics
   claim result.size == @branches.size and result.sum() == travelers
   claim every share in result { share >= 0 }
   claim every i, share in result { @is_fair_share(i, share, travelers) }
 
-  var shares = List<Int>(), placed = 0
-  for i, branch in @branches {
-    invariant shares.size == i and shares.sum() == placed
-    invariant placed == (travelers * tickets_start(@branches, i) + offset) / @ticket_count()
+  // Fractions are parts of `whole`. Only the holder's is still unsettled, and that's `held`.
+  whole = @ticket_count()
+  var shares = List<Int>(), holder = 0, held = 0
+  for i in 0..@branches.size {
+    invariant shares.size == i and 0 <= held < whole
+    invariant shares.sum() * whole + held == travelers * tickets_start(@branches, i)
+    invariant every done, share in shares { share >= 0 and @is_fair_share(done, share, travelers) }
+    invariant held == 0
+      or (0 <= holder < i and @is_fair_share(holder, shares[holder] + 1, travelers))
 
-    so_far = Int((i128(travelers) * branch.tickets_end + offset) / @ticket_count())
-    prove @is_fair_share(i, so_far - placed, travelers) by {
-      rounding_is_fair(
-        travelers,
-        tickets_start(@branches, i),
-        branch.tickets_end,
-        offset,
-        @ticket_count(),
-      )
+    due = i128(travelers) * @tickets_of(i)
+    shares.push(Int(due / whole))
+    fraction = Int(due % whole)
+    if fraction == 0 { continue }
+
+    lacking = whole - fraction
+    if held < lacking {
+      // The two fractions don't make a traveler, so one branch takes both.
+      if held == 0 or happens(Odds { ways: fraction, out_of: held + fraction }) { holder = i }
+      held += fraction
+    } else {
+      // One branch is rounded up, and the other holds the rest.
+      prove shares.sum() < travelers
+      if happens(Odds { ways: whole - held, out_of: whole - held + lacking }) {
+        shares[i] += 1
+      } else {
+        shares[holder] += 1
+        holder = i
+      }
+
+      held -= lacking
     }
-
-    shares.push(so_far - placed)
-    placed = so_far
   }
 
   shares
@@ -269,6 +290,12 @@ fn Fork.holder_of(self, ticket: Int) -> Branch {
   }
 
   @branches[@branches.partition_point(branch => branch.tickets_end <= ticket)]
+}
+
+fn Fork.tickets_of(self, at: Size) -> Int {
+  require at < @branches.size
+
+  @branches[at].tickets_end - if at == 0 { 0 } else { @branches[at - 1].tickets_end }
 }
 
 fn Fork.ticket_count(self) -> Int {

@@ -32,21 +32,77 @@ test "each ticket has one holder, and a branch with no chance holds none" {
 
 type Tickets = List<u8> where 1 <= it.size <= 5 and it.any(count => count > 0)
 
-test "over all offsets, a branch gets its exact share, and is never a whole traveler off" (
-  tickets: Tickets,
-  travelers: u16,
-) {
+fn fork_holding(tickets: Tickets) -> Fork {
   var branches = List<Branch>(), total = 0
   for link, count in tickets {
     total += count
     branches.push(Branch { link, chance: 0.0, tickets_end: total })
   }
 
-  fork = Fork { branches, log_unit: 0.0, log_weight: 0.0 }
-  splits = List.filled_by(total, offset => fork.split_from(travelers, offset))
+  Fork { branches, log_unit: 0.0, log_weight: 0.0 }
+}
+
+// A split, and its exact chance.
+data Outcome { shares: List<Int>, ways: i128, out_of: i128 }
+
+// Gives every sequence of answers to a split's draws, of which there are fewer than its branches.
+fn outcomes(fork: Fork, travelers: Int) -> List<Outcome> {
+  var all = List<Outcome>()
+  for answers in 0..1 << fork.branches.size {
+    var unused = answers, ways: i128 = 1, out_of: i128 = 1
+    shares = fork.split_by(travelers, odds => {
+      answer = unused % 2 == 1
+      unused /= 2
+      ways *= if answer { odds.ways } else { odds.out_of - odds.ways }
+      out_of *= odds.out_of
+      answer
+    })
+
+    if unused == 0 { all.push(Outcome { shares, ways, out_of }) }
+  }
+
+  expect all.all(outcome => outcome.out_of == all.sum(other => other.ways))
+  all
+}
+
+test "over all outcomes, a branch gets its exact share, and is never a whole traveler off" (
+  tickets: Tickets,
+  travelers: u16,
+) {
+  fork = fork_holding(tickets)
+  total = fork.ticket_count()
+  splits = outcomes(fork, travelers)
   for i, count in tickets {
     exact = Int(travelers) * count
-    expect splits.sum(shares => shares[i]) == exact
-    expect splits.all(shares => (shares[i] * total - exact).abs() < total)
+    expect splits.sum(split => split.shares[i] * split.ways) * total == splits[0].out_of * exact
+    expect splits.all(split => (split.shares[i] * total - exact).abs() < total)
   }
+}
+
+// A branch's score stands for the chance that those who take it use some link further on. Separate
+// draws only come near the limit for a few travelers.
+test "however the branches are scored, a split's total varies no more than separate draws'" (
+  tickets: Tickets,
+  scores: [u8; 5],
+) {
+  travelers = each(0..12)
+  fork = fork_holding(tickets)
+  total = fork.ticket_count()
+  var sum: i128 = 0, squares: i128 = 0
+  for i, count in tickets {
+    sum += Int(count) * scores[i]
+    squares += Int(count) * scores[i] * scores[i]
+  }
+
+  // Both variances are multiplied by the square of the total, which keeps them whole.
+  separate = travelers * (squares * total - sum * sum)
+  splits = outcomes(fork, travelers)
+  var spread: i128 = 0
+  for split in splits {
+    score = List.filled_by(tickets.size, i => split.shares[i] * scores[i]).sum()
+    error = score * total - travelers * sum
+    spread += split.ways * error * error
+  }
+
+  expect spread <= separate * splits[0].out_of
 }

@@ -184,8 +184,8 @@ pub fn is_plausible(count: Int, draws: Int, probability: F64) -> Bool {
   F64(count).is_near(mean, 7.0 * (mean * (1.0 - probability)).sqrt() + 16.0)
 }
 
-// Whether counts whose squared errors have this sum could have no more than this variance. The margin
-// is the one above, for a square of a binomial count.
+// Whether counts whose squared errors have this sum could have no more than this variance. The
+// margin is the one above, for a square of a binomial count.
 pub fn is_within_variance(squares: F64, draws: Int, variance: F64) -> Bool {
   spread = (F64(draws) * (2.0 * variance * variance + variance)).sqrt()
   squares <= F64(draws) * variance + 7.0 * spread + 16.0

@@ -24,7 +24,7 @@ test "the README's examples give what they say" {
 
   study = TripTable.new(town, rows_of([(0, 3, 100), (0, 1, 20), (3, 0, 0)]), tolerance: 10.0)
   expect study.expected_traffic[0].to_fixed(1) == "93.1"
-  expect study.loads(edit rng) == [94, 74, 26, 26]
+  expect study.loads(edit rng) == [93, 73, 27, 27]
   expect study.least_costs == [40, 20, none] and study.average_costs[0]?.to_fixed(1) == "42.7"
   expect TripTable.new(town, rows_of([(0, 9, 1)]), 10.0) fails :bad_row(0, :bad_goal)
 

@@ -1,4 +1,4 @@
-// Why a fork's tickets fit in an Int, and share a crowd fairly, whatever the rounding.
+// Why a fork's tickets fit in an Int, whatever the rounding.
 
 part of fork
 
@@ -53,11 +53,4 @@ proof fn stays_within_rounding(
   claim held + tickets <= Int.max_value()
   claim F64(held + tickets) / tickets_for_certainty
     <= (sum + weight) / total + F64(count + 1) * 1e-12
-}
-
-proof fn rounding_is_fair(travelers: Int, from: Int, to: Int, offset: Int, all: Int) {
-  require travelers >= 0, 0 <= from <= to, 0 <= offset < all
-
-  spec share = (travelers * to + offset) / all - (travelers * from + offset) / all
-  claim -all < share * all - travelers * (to - from) < all
 }
