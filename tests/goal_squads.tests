@@ -1,6 +1,6 @@
 import detours { GoalPlan, Link, Network, Plan }
 import random
-import ./maps { Few, Town, grid, three_ways }
+import ./maps { Few, Town, grid, network_of, three_ways }
 
 fn expect_same_squads(plan: GoalPlan, single: Plan, count: Int, seed: Int) {
   var one = random.new(seed), other = random.new(seed)
@@ -19,6 +19,16 @@ test "a goal's plan gives a squad different routes from any start" (seed: Int) {
 
   [only] = plan.draw_distinct(3, 1, edit rng) else panic("there's one route")
   expect only.links.is_empty() and only.probability == 1.0
+}
+
+test "it goes on to a far dearer bridge too, unless there's no tolerance" (seed: Int) {
+  bridges = network_of(2, [(0, 1, 1000), (0, 1, 2100)])
+  count = each(2, 3)
+  var rng = random.new(seed)
+  expect GoalPlan.new(bridges, 1, 25.0).draw_distinct(0, count, edit rng).map(route => route.links)
+    == [[0], [1]]
+  expect GoalPlan.new(bridges, 1, 0.0).draw_distinct(0, count, edit rng).map(route => route.links)
+    == [[0]]
 }
 
 test "the start is checked before the count, and no refusal draws a number" {

@@ -80,15 +80,49 @@ test "if the count is more than there are routes, each is given once" (seed: Int
 }
 
 test "with no tolerance, a squad only gets the cheapest routes" (seed: Int) {
-  routes = squad(Plan.new(diamond(), 0, 3, each(0.0, -0.0, 5e-324)), 3, seed)
+  routes = squad(Plan.new(diamond(), 0, 3, each(0.0, -0.0)), 3, seed)
   expect routes.map(route => route.links).sorted() == [[0, 1], [2, 3]]
 }
 
 // The chances of the dearer lanes are e^-42 and e^-44, and 2^-62 is about e^-43.
-test "a link that's too rare for a single draw is never taken" (seed: Int) {
-  plan = Plan.new(network_of(2, [(0, 1, 45), (0, 1, 1), (0, 1, 43)]), 0, 1, 1.0)
-  expect squad(plan, 3, seed).map(route => route.links) == [[1], [2]]
-  expect squad(Plan.new(three_ways(), 0, 3, 0.1), 3, seed).map(route => route.cost) == [40]
+test "a squad goes on to a link that's too rare for a single draw" {
+  counts = tally(Plan.new(network_of(2, [(0, 1, 45), (0, 1, 1), (0, 1, 43)]), 0, 1, 1.0), 3)
+  expect counts.keys().sorted() == [[1, 0, 2], [1, 2, 0]]
+  expect is_plausible(counts[[1, 0, 2]], seeds, 1.0 / (1.0 + 2.0.exp()))
+}
+
+test "one long detour has its due chance against two short ones" {
+  (cost, share) = each((245, 0.9933), (250, 0.5))
+  map = network_of(3, [(0, 1, 100), (1, 2, 100), (0, 1, 125), (1, 2, 125), (0, 2, cost)])
+  plan = Plan.new(map, 0, 2, 1.0)
+  var early_detour_first = 0, long_detour_first = 0
+  for seed in 0..seeds {
+    paths = squad(plan, 6, seed).map(route => route.links)
+    expect paths.size == 5 and paths[0] == [0, 1]
+    expect paths[1..3].sorted() == [[0, 3], [2, 1]] and paths[3..].sorted() == [[2, 3], [4]]
+    if paths[1] == [2, 1] { early_detour_first += 1 }
+    if paths[3] == [4] { long_detour_first += 1 }
+  }
+
+  expect is_plausible(early_detour_first, seeds, 0.5)
+  expect is_plausible(long_detour_first, seeds, share)
+}
+
+test "a far dearer bridge is the second route, unless there's no tolerance" (seed: Int) {
+  bridges = network_of(2, [(0, 1, 1000), (0, 1, 2100)])
+  count = each(2, 3)
+  routes = squad(Plan.new(bridges, 0, 1, 25.0), count, seed)
+  expect routes.map(route => route.links) == [[0], [1]]
+  expect routes[1].probability.is_near(7.78e-20, 1e-22) and routes[1].log_probability == -44.0
+  expect squad(Plan.new(bridges, 0, 1, 0.0), count, seed).map(route => route.links) == [[0]]
+}
+
+test "routes whose probability is too small for a float come cheapest first" (seed: Int) {
+  routes = squad(Plan.new(three_ways(), 0, 3, each(0.1, 0.001, 5e-324)), 4, seed)
+  expect routes.map(route => route.cost) == [40, 50, 60]
+  expect squad(Plan.new(three_ways(), 0, 3, 0.001), 4, seed)
+      .map(route => (route.probability, route.log_probability))
+    == [(1.0, 0.0), (0.0, -10_000.0), (0.0, -20_000.0)]
 }
 
 // Links 1 and 2 hold just 2 tickets and 1 in a single draw's lottery, but their odds are e to 1.
