@@ -164,7 +164,7 @@ pub fn Plan.draw_distinct(self, count: Int, edit rng: Rng) -> List<Route> fails 
 
   claim if succeeds and result.size < count {
     every path: List<Int> {
-      if @can_draw(path) { is_listed(result, path) }
+      if @suits_a_squad(path) { is_listed(result, path) }
     }
   }
 
@@ -245,6 +245,8 @@ pub spec fn Plan.is_eligible(self, path: [Int]) -> Bool { @routing.is_eligible(@
 
 // The route is eligible, and each of its links has a share of the lottery at its node.
 pub spec fn Plan.can_draw(self, path: [Int]) -> Bool { @routing.can_draw(@start, path) }
+
+pub spec fn Plan.suits_a_squad(self, path: [Int]) -> Bool { @routing.suits_a_squad(@start, path) }
 
 pub spec fn Plan.is_true_to_its_links(self, route: Route) -> Bool {
   @routing.is_true_to_its_links(@start, route)

@@ -123,7 +123,7 @@ pub fn GoalPlan.draw_distinct(self, start: Int, count: Int, edit rng: Rng) -> Li
 
   claim if succeeds and result.size < count {
     every path: List<Int> {
-      if @can_draw(start, path) { is_listed(result, path) }
+      if @suits_a_squad(start, path) { is_listed(result, path) }
     }
   }
 
@@ -235,6 +235,10 @@ pub spec fn GoalPlan.is_eligible(self, start: Int, path: [Int]) -> Bool {
 
 pub spec fn GoalPlan.can_draw(self, start: Int, path: [Int]) -> Bool {
   @serves(start) and @routing.can_draw(start, path)
+}
+
+pub spec fn GoalPlan.suits_a_squad(self, start: Int, path: [Int]) -> Bool {
+  @serves(start) and @routing.suits_a_squad(start, path)
 }
 
 pub spec fn GoalPlan.is_true_to_its_links(self, start: Int, route: Route) -> Bool {

@@ -203,6 +203,11 @@ spec fn Routing.is_eligible(self, start: Size, path: [Int]) -> Bool {
   @is_begun(start, path) and @node_after(start, path, path.size) == @goal
 }
 
+// Every eligible route does, however unlikely it is. With no tolerance, only the cheapest do.
+spec fn Routing.suits_a_squad(self, start: Size, path: [Int]) -> Bool {
+  @is_eligible(start, path) and (@tolerance > 0.0 or @distances[start] == cost_of(@links, path))
+}
+
 // Each link also holds some tickets at its fork, so a single draw may begin this way.
 spec fn Routing.can_begin(self, start: Size, path: [Int]) -> Bool {
   @is_begun(start, path) and every number in path { @may_take(number) }

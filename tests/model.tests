@@ -53,29 +53,25 @@ fn paths_from(links: [Link], least: Map<Int, Int>, node: Int, goal: Int) -> List
   paths
 }
 
-// The lowest chance that any of the route's links has at its node.
-pub fn rarest_step(way: Way, routes: [Way]) -> F64 {
-  var rarest = 1.0
-  for at in 0..way.links.size {
-    taking = share_beginning(way.links[..at + 1], routes)
-    if taking == 0.0 { return 0.0 }
-    rarest = min(rarest, taking / share_beginning(way.links[..at], routes))
-  }
-
-  rarest
+// The routes that a squad may be given.
+pub fn for_a_squad(routes: [Way], tolerance: F64) -> List<Way> {
+  routes.filter(way => tolerance > 0.0 or routes.all(other => way.cost <= other.cost))
 }
 
-fn share_beginning(links: [Int], routes: [Way]) -> F64 {
-  var share = 0.0
-  for way in routes {
-    if way.links.starts_with(links) { share += way.probability }
+// The chance that a squad's next route is this one, among those that it may still be given. It goes
+// by their costs, since their probabilities may be too small for a float.
+pub fn chance_among(way: Way, left: [Way], tolerance: F64) -> F64 {
+  var total = 0.0
+  for other in left {
+    total += if other.cost == way.cost {
+      1.0
+    } else {
+      (F64(way.cost - other.cost) / tolerance).exp()
+    }
   }
 
-  share
+  1.0 / total
 }
-
-// The chance that a squad's next route is this one, among those that it may still be given.
-pub fn chance_among(way: Way, left: [Way]) -> F64 { way.probability / share_beginning([], left) }
 
 // The total probability of the routes that use a link.
 pub fn chance_of(link: Int, routes: [Way]) -> F64 {

@@ -132,11 +132,6 @@ test "rare routes keep their odds once the likely one is listed" {
   expect is_plausible(counts[[0, 2]], seeds, 1.0 / (1.0 + 1.0.exp()))
 }
 
-// The model's routes, less those with a link that's too rare to be taken.
-fn drawable(ways: [model.Way]) -> List<model.Way> {
-  ways.filter(way => model.rarest_step(way, ways) >= 0.5.powi(62))
-}
-
 test "a full list has each of the model's routes once, as a single draw gives it" (
   town: Town,
   seed: Int,
@@ -144,7 +139,7 @@ test "a full list has each of the model's routes once, as a single draw gives it
   for trip in town.trips() {
     routes = squad(trip.plan, Int.max_value(), seed)
     expect routes.map(route => route.links).sorted()
-      == drawable(trip.ways).map(way => way.links).sorted()
+      == model.for_a_squad(trip.ways, town.tolerance()).map(way => way.links).sorted()
     for route in routes { expect route == trip.plan.route_along(route.links) }
   }
 }
@@ -165,6 +160,7 @@ fn expect_fair_lists(plan: Plan, ways: [model.Way], count: Int, lists: Int, seed
   var rng = random.new(seed), next_after = Map<List<List<Int>>, Map<List<Int>, Int>>()
   for _ in 0..lists {
     paths = plan.draw_distinct(count, edit rng).map(route => route.links)
+    expect paths.size == min(count, ways.size)
     for at, path in paths { next_after.get_or_insert(paths[..at], Map()).increment(path) }
   }
 
@@ -172,7 +168,8 @@ fn expect_fair_lists(plan: Plan, ways: [model.Way], count: Int, lists: Int, seed
     left = ways.filter(way => not listed.has(way.links))
     draws = counts.values().sum()
     for way in left {
-      expect is_plausible(counts.get(way.links) else 0, draws, model.chance_among(way, left))
+      chance = model.chance_among(way, left, plan.tolerance)
+      expect is_plausible(counts.get(way.links) else 0, draws, chance)
     }
   }
 }
@@ -181,7 +178,7 @@ test "each later route comes up as often as the model says" (town: Town, seed: I
   set_time_limit(120s)
   for trip in town.trips() {
     if trip.ways.size > 1 {
-      expect_fair_lists(trip.plan, drawable(trip.ways), 4, 1000, seed)
+      expect_fair_lists(trip.plan, model.for_a_squad(trip.ways, town.tolerance()), 4, 1000, seed)
     }
   }
 }
@@ -191,8 +188,20 @@ test "so it does across a grid, down to the last route" {
   set_time_limit(120s)
   var rng = random.new(1)
   streets = grid(3, 1).links.map(link => Link { ..link, cost: rng.between(10, 19) })
-  tolerance = each(1.0, 5.0, F64.infinity())
+  tolerance = each(0.01, 1.0, 5.0, F64.infinity())
   ways = model.ways(streets, 0, 8, tolerance)
   expect ways.size == 6
   expect_fair_lists(Plan.new(Network.new(9, streets), 0, 8, tolerance), ways, 6, 100_000, 1)
+}
+
+// After the direct link come six routes that share a vast detour. Added to that in a float, their
+// small differences would be lost, and so would whatever breaks their ties.
+test "and so it does behind the longest detour, however tiny the tolerance" {
+  set_time_limit(120s)
+  lanes = [(0, 1, 0xffff_ffff), (0, 1, 0xffff_ffff), (1, 2, 1), (1, 2, 1), (1, 2, 2)]
+  map = network_of(3, [(0, 2, 2)] + lanes)
+  tolerance = each(1.0, 1e-3, 1e-7, 1e-20, 1e-300, 5e-324)
+  ways = model.ways(map.links, 0, 2, tolerance)
+  expect ways.size == 7
+  expect_fair_lists(Plan.new(map, 0, 2, tolerance), ways, 7, 20_000, 1)
 }
