@@ -2,12 +2,11 @@
 
 ## Open questions about the spec
 - **What if a squad's count is more than there are routes?** The ticket doesn't say. Here the list has every route that can be drawn, once each, and is shorter than the count. The alternative is to refuse the count, but a caller can't easily know how many routes there are.
-- **May a squad get a route that a single draw never would?** Here it may not, since rule 3 outranks the ticket. So at a tolerance of 0 the list ends with the last of the cheapest routes, and at any tolerance it leaves out routes with a link whose chance is below about 2^-62. In the ticket's town, a count of 3 gives only route A at a tolerance of 0 or 0.1. The alternative is to go on to those routes once the others run out.
 
 ## Rules that must always hold
 1. Every route goes from the start to the goal along the links that I gave, and never visits a node twice.
 2. Eligible routes of equal cost are equally likely, and a cheaper one is never less likely.
-3. A route's probability is how often it's drawn, and a link's chance is the total probability of the routes that use it. The one exception is that a link whose chance at its node is below about 2^-62 is never taken.
+3. A route's probability is how often it's drawn, and a link's chance is the total probability of the routes that use it. The one exception is that single draws and loads never take a link whose chance at its node is below about 2^-62.
 4. Nobody in a crowd is lost or made up: every traveler goes from their own start to their own goal. A table's loads are the sum of one set for each goal, which uses only links that lead closer to that goal, and loses or invents nobody at any node.
 5. I'm told that a goal is unreachable before any draw, and only if it really is. A refusal leaves my random generator as it was.
 6. No eligible route is left out of a plan, or counted twice.
@@ -18,6 +17,7 @@
 11. For the same start, count and seed, a goal's plan gives the same list as a plan for that one trip.
 12. A program that uses any of the package's calls can be released.
 13. From seed to seed, no link's load has a larger variance than it would if each traveler drew a route alone.
+14. In a squad, eligible routes of equal cost are equally likely, and a cheaper one is never less likely. At a tolerance above 0, however tiny, a list that's shorter than the count has every eligible route.
 
 ## Other rules
 - If several things are wrong with the input, the first is reported: for a network its size and then its links in the order given (each one's ends before its cost), for a trip's plan the start, the goal, the tolerance and then reachability, and for a goal's plan the goal and then the tolerance.

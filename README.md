@@ -125,7 +125,7 @@ Console.print("{gate.draw_distinct(start: 0, count: 4, edit rng).size}")  // 2
 - Two routes are different if their links are, so parallel links count. Different routes may share some links.
 - The first route is the one that `draw` would give. Each later one is drawn from those that aren't in the list yet, in proportion to their probabilities. For the same seed, a higher count only adds to the end.
 - Each route carries the probability that it has in a single draw, wherever it is in the list.
-- **The list is shorter than the count if the routes run out.** It only has routes that `draw` could give, so at a tolerance of 0 those are the cheapest ones. At other tolerances, a long detour can be too rare to draw, such as a second bridge that costs over 43 tolerances more than the first (see Precision).
+- **The list is shorter than the count if the routes run out.** It then has every eligible route, even those that are too rare for `draw` to give. At a tolerance of 0, it only has the cheapest ones.
 - A count of 0 gives an empty list, and a negative one fails with a `CountError`, `:negative_count`. A goal's plan checks the start first. None of these touches your generator.
 
 ## Which routes, and how often
@@ -137,7 +137,9 @@ A route is *eligible* if each of its links leads closer to the goal, which means
 - On a grid of two-way links that all cost the same, every eligible route is a cheapest one, so the tolerance changes nothing. Vary the costs to get detours.
 
 ## Precision
-Chances are floats, and each fork on a route adds a few roundings to their error. Draws and loads then round a link's chance at its node down to a multiple of about 2^-62, so a rarer link is never taken, though its chance is still reported. A squad doesn't take it either, even when the other routes have run out. The limit is for each link and not for a whole route, so a squad may skip a route with one long detour, and take a dearer one with several short detours. In the largest crowd, of 2^63 - 1, a rare link can be two travelers short of its expected traffic.
+Chances are floats, and each fork on a route adds a few roundings to their error. Draws and loads then round a link's chance at its node down to a multiple of about 2^-62, so a rarer link is never taken, though its chance is still reported. In the largest crowd, of 2^63 - 1, a rare link can be two travelers short of its expected traffic.
+
+A squad goes on to such links once the likelier routes are in its list. It compares routes by the exact difference of their costs, so no tolerance above 0 is too tiny for it. At the tiniest, the routes come cheapest first, and those of equal cost in a random order, though their `probability` is 0 and their `log_probability` may be minus infinity.
 
 ## What's proved
 The rules below are proved for every input. How often each route is drawn, and the values of the probabilities and averages, are only tested (see the next section).
@@ -145,14 +147,14 @@ The rules below are proved for every input. How often each route is drawn, and t
 **Routes**
 - A drawn route goes from the start to the goal along your links, is eligible, and visits no node twice. Its nodes and cost are those of its links. At a tolerance of 0, it's a cheapest route.
 - The least costs that a plan or a table gives are the true ones, and so are those that decide which links lead closer.
-- A plan leaves out no eligible route, and counts none twice. That doesn't mean that each can be drawn (see Precision). `route_along` accepts exactly the eligible routes.
+- A plan leaves out no eligible route, and counts none twice. That doesn't mean that a single draw can give each (see Precision). `route_along` accepts exactly the eligible routes.
 - At each node, a plan divides its random numbers among the links by their chances, to the precision above.
 - Eligible routes of equal cost carry exactly the same probability. A cheaper route never has a lower `log_probability`, and none is above 0. That `probability` keeps the same order is only tested.
 - From any start, a goal's plan has the same least cost and eligible routes as a plan for that one trip. That their probabilities, draws and squads are the same is only tested.
 
 **Squads**
 - Each route in the list follows the rules above, and no two have the same links.
-- The list is never longer than the count. If it's shorter, it has every route that `draw` could give, which may not be every eligible route.
+- The list is never longer than the count. If it's shorter, it has every eligible route, or at a tolerance of 0, every cheapest one.
 - Which routes are chosen, and in what order, is only tested.
 
 **Traffic and loads**
@@ -185,7 +187,7 @@ Generated tests also check that a goal's plan has the probabilities and draws of
 
 For the loads' variance, they go through every outcome at one node with its exact chance, and sample whole networks whose links repeat in a pattern. Both are compared with separate draws.
 
-For squads, they check that the first route is the single draw's, that a higher count only adds to the end, and that both kinds of plan give the same list. How often each route comes next, after each beginning of a list, is compared with the model.
+For squads, they check that the first route is the single draw's, that a higher count only adds to the end, and that both kinds of plan give the same list. How often each route comes next, after each beginning of a list, is compared with the model, at tolerances down to the smallest float.
 
 Your release proves the claims that it relies on again. test/release.sh releases the examples above in a new program, and slow/release_each_call.sh does so for each call.
 

@@ -7,8 +7,11 @@ part src/routing, src/squad, src/crowd, src/goal_plan, src/trip_table
 part src/lemmas/goals, src/lemmas/loads, src/lemmas/turns
 
 import random { Rng }
+import ./src/amount { Amount }
 import ./src/fork { Fork }
-import ./src/network { Distance, are_least_costs, distances_to, max_cost, max_count }
+import ./src/network {
+  Distance, are_least_costs, distances_to, is_cheapest_way_on, max_cost, max_count,
+}
 import ./src/paths {
   agree, cost_of, distance_has_a_path, distance_is_least_cost, ends_nearer, has_path_of_cost,
   is_least_cost, leads, no_path_is_a_shortcut,
@@ -144,17 +147,18 @@ pub fn Plan.draw(self, edit rng: Rng) -> Route {
 
 // Draws routes that all differ in their links. The first is the one that `draw` would give, and
 // each later one is drawn from those that are left, in proportion to their probabilities. The list
-// is shorter than the count only if it has every route that `draw` could give.
+// is shorter than the count only if it has every eligible route, or at a tolerance of 0, every
+// cheapest one.
 pub fn Plan.draw_distinct(self, count: Int, edit rng: Rng) -> List<Route> fails CountError {
   claim terminates
   claim never panics
   claim fails == (count < 0)
   claim if count <= 0 { identical(rng, old rng) }
   claim if succeeds { result.size <= count and all_differ(result) }
+  claim if succeeds and result.first() is some(first) { @can_draw(first.links) }
   claim if succeeds {
     every route in result {
       @is_eligible(route.links)
-        and @can_draw(route.links)
         and @is_true_to_its_links(route)
         and leads(@links, route.links, @start, @goal)
         and never_revisits(route.nodes)

@@ -64,14 +64,6 @@ pub spec fn Fork.may_take(self, at: Int) -> Bool {
   0 <= at < @branches.size and tickets_start(@branches, at) < @branches[at].tickets_end
 }
 
-// The same test, for code to call.
-pub fn Fork.holds_tickets(self, at: Size) -> Bool {
-  require at < @branches.size
-  claim result == @may_take(at)
-
-  @tickets_of(at) > 0
-}
-
 pub spec fn Fork.may_take_link(self, number: Int) -> Bool {
   any i, branch in @branches { branch.link == number and @may_take(i) }
 }

@@ -110,10 +110,10 @@ pub fn GoalPlan.draw_distinct(self, start: Int, count: Int, edit rng: Rng) -> Li
   claim (fails :negative_count) == (@serves(start) and count < 0)
   claim if fails or count == 0 { identical(rng, old rng) }
   claim if succeeds { result.size <= count and all_differ(result) }
+  claim if succeeds and result.first() is some(first) { @can_draw(start, first.links) }
   claim if succeeds {
     every route in result {
       @is_eligible(start, route.links)
-        and @can_draw(start, route.links)
         and @is_true_to_its_links(start, route)
         and leads(@links, route.links, start, @goal)
         and never_revisits(route.nodes)

@@ -5,29 +5,31 @@
 // memory, so that's also true of the next, however long each entry has waited so far.
 //
 // There's no total to subtract a winner's weight from, so an entry isn't lost to rounding beside a
-// far heavier one. Weights and times are kept as logarithms, since they may not fit in a float.
+// far heavier one. Weights and times are amounts at the race's tolerance.
 
 import random { Rng }
+import ./amount { Amount }
 
-pub type Race<Entry: Owned> { runners: Heap<Runner<Entry>>, log_now: F64 }
+pub type Race<Entry: Owned> { tolerance: F64, runners: Heap<Runner<Entry>>, now: Amount? }
 
-type Runner<Entry: Owned> { entry: Entry, log_finish: F64 }
+type Runner<Entry: Owned> { entry: Entry, finish: Amount }
 
 // Those that haven't been drawn yet, in no particular order.
 pub spec fn Race.entries(self) -> [Entry] { @runners.items().map(runner => runner.entry) }
 
-pub fn Race.new() -> Race<Entry> {
+pub fn Race.new(tolerance: F64) -> Race<Entry> {
   claim result.entries().size == 0
 
-  Race { runners: Heap(), log_now: -F64.infinity() }
+  Race { tolerance, runners: Heap(), now: none }
 }
 
-// The weight's logarithm has to be finite.
-pub fn Race.enter(edit self, take entry: Entry, log_weight: F64, edit rng: Rng) {
+pub fn Race.enter(edit self, take entry: Entry, weight: Amount, edit rng: Rng) {
   claim is_permutation(@entries(), (old self).entries() + [old entry])
 
-  log_wait = unit_wait(edit rng).ln() - log_weight
-  @runners.push(Runner { entry, log_finish: log_of_sum(@log_now, log_wait) }, finishes_before)
+  tolerance = @tolerance
+  wait = Amount { cost: -weight.cost, log_factor: unit_wait(edit rng).ln() - weight.log_factor }
+  finish = if @now is some(now) { now.plus(wait, tolerance) } else { wait }
+  @runners.push(Runner { entry, finish }, (a, b) => finishes_before(a, b, tolerance))
 }
 
 // Removes and returns one entry, or none if they've all been drawn.
@@ -35,21 +37,18 @@ pub fn Race.next(edit self) -> Entry? {
   claim (result is none) == ((old self).entries().size == 0)
   claim if result is some(entry) { is_permutation(@entries() + [entry], (old self).entries()) }
 
-  winner = try @runners.pop(finishes_before)
-  @log_now = winner.log_finish
+  tolerance = @tolerance
+  winner = try @runners.pop((a, b) => finishes_before(a, b, tolerance))
+  @now = winner.finish
   winner.entry
 }
 
-fn finishes_before<Entry: Owned>(a: Runner<Entry>, b: Runner<Entry>) -> Bool {
-  a.log_finish < b.log_finish
+fn finishes_before<Entry: Owned>(a: Runner<Entry>, b: Runner<Entry>, tolerance: F64) -> Bool {
+  a.finish.log_over(b.finish, tolerance) < 0.0
 }
 
 // A wait at a rate of 1. The fraction is never 0 or 1, so the wait's logarithm is finite.
 fn unit_wait(edit rng: Rng) -> F64 {
   steps = 1 << 53
   -(F64(rng.between(1, steps - 1)) / F64(steps)).ln()
-}
-
-fn log_of_sum(log_a: F64, log_b: F64) -> F64 {
-  max(log_a, log_b) + (-(log_a - log_b).abs()).exp().log1p()
 }

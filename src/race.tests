@@ -5,8 +5,10 @@ const races = 20_000
 
 // Each entry is its index.
 fn race_of(log_weights: [F64], edit rng: Rng) -> Race<Int> {
-  var race = Race<Int>.new()
-  for entry, log_weight in log_weights { race.enter(entry, log_weight, edit rng) }
+  var race = Race<Int>.new(tolerance: 1.0)
+  for entry, log_weight in log_weights {
+    race.enter(entry, Amount { cost: 0, log_factor: log_weight }, edit rng)
+  }
 
   race
 }
@@ -39,7 +41,7 @@ test "an entry that joins late has just the chance of its weight" {
     var race = race_of([0.0, 0.0, 0.0], edit rng)
     _ = race.next()
     _ = race.next()
-    race.enter(3, 2.0.ln(), edit rng)
+    race.enter(3, Amount { cost: 0, log_factor: 2.0.ln() }, edit rng)
     if race.next() == 3 { wins += 1 }
   }
 

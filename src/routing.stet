@@ -85,10 +85,11 @@ fn Routing.draw_rest(self, start: Size, take path: List<Int>, edit rng: Rng) -> 
   proved require @serves(start) and @can_begin(start, path)
   claim terminates
   claim never panics
-  claim @can_draw(start, result.links) and @is_true_to_its_links(start, result)
+  claim @can_list(start, result.links) and @is_true_to_its_links(start, result)
   claim leads(@links, result.links, start, @goal) and never_revisits(result.nodes)
   claim if @tolerance == 0.0 { @distances[start] == result.cost }
-  claim agree(result.links, old path, (old path).size)
+  claim agree(result.links, old path, (old path).size) and result.links.size < max_count
+  claim if (old path).is_empty() { @can_draw(start, result.links) }
 
   proof @beginning_is_a_path(start, path)
   var node: Int = if path.last() is some(last) { @links[last].to } else { start }
@@ -96,6 +97,10 @@ fn Routing.draw_rest(self, start: Size, take path: List<Int>, edit rng: Rng) -> 
     invariant @can_begin(start, path) and node == @node_after(start, path, path.size)
     invariant agree(path, old path, (old path).size) and @serves(node)
     invariant leads(@links, path, start, node)
+    invariant if (old path).is_empty() {
+      every number in path { @may_take(number) }
+    }
+
     invariant if @tolerance == 0.0 {
       cost_of(@links, path) + rank(@distances, node) == rank(@distances, start)
     }
@@ -153,6 +158,7 @@ fn Routing.describe(self, start: Size, take path: List<Int>) -> Route {
   claim result.links == old path
     and @is_true_to_its_links(start, result)
     and never_revisits(result.nodes)
+  claim result.links.size < max_count
 
   var nodes: List<Int> = [start], cost = 0
   for at, number in path {
@@ -173,6 +179,7 @@ fn Routing.describe(self, start: Size, take path: List<Int>) -> Route {
     cost += @links[number].cost
   }
 
+  proof pigeonhole_in_range(nodes, node => node, 0, @forks.size)
   log_probability = @log_probability_at(start, cost)
   Route { nodes, links: path, cost, probability: log_probability.exp(), log_probability }
 }
@@ -208,13 +215,22 @@ spec fn Routing.suits_a_squad(self, start: Size, path: [Int]) -> Bool {
   @is_eligible(start, path) and (@tolerance > 0.0 or @distances[start] == cost_of(@links, path))
 }
 
-// Each link also holds some tickets at its fork, so a single draw may begin this way.
+// A squad's route may begin this way. These two put the rule above in terms of each link.
 spec fn Routing.can_begin(self, start: Size, path: [Int]) -> Bool {
-  @is_begun(start, path) and every number in path { @may_take(number) }
+  @is_begun(start, path) and every number in path { @is_open(@links[number]) }
 }
 
-spec fn Routing.can_draw(self, start: Size, path: [Int]) -> Bool {
+spec fn Routing.can_list(self, start: Size, path: [Int]) -> Bool {
   @can_begin(start, path) and @node_after(start, path, path.size) == @goal
+}
+
+spec fn Routing.is_open(self, link: Link) -> Bool {
+  @tolerance > 0.0 or is_cheapest_way_on(link, @distances)
+}
+
+// Each link also holds some tickets at its fork, so a single draw may give this route.
+spec fn Routing.can_draw(self, start: Size, path: [Int]) -> Bool {
+  @is_eligible(start, path) and every number in path { @may_take(number) }
 }
 
 spec fn Routing.may_take(self, number: Int) -> Bool {
