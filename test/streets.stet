@@ -3,19 +3,21 @@
 import detours { Link, Network }
 import random { Rng }
 
-const side = 300
-pub const corners = side * side
+const city_side = 300
+pub const corners = city_side * city_side
 
-pub fn city(edit rng: Rng) -> Network {
+pub fn city(edit rng: Rng) -> Network { Network.new(corners, grid(city_side, edit rng)) }
+
+pub fn grid(side: Int, edit rng: Rng) -> List<Link> {
   var links = List<Link>()
-  for node in 0..corners {
+  for node in 0..side * side {
     if node % side > 0 { add_street(edit links, node - 1, node, rng.between(60, 180)) }
     if node >= side {
       add_street(edit links, node - side, node, rng.between(60, 180))
     }
   }
 
-  Network.new(corners, links)
+  links
 }
 
 fn add_street(edit links: List<Link>, a: Int, b: Int, cost: Int) {
