@@ -200,6 +200,6 @@ Making a plan searches the whole network once, even for a short trip, so keep a 
 
 On that grid, a goal's plan takes 700 ms. After that, a start's costs are looked up, and its routes take as long as from a trip's plan. For a crowd from all million nodes, the expected traffic takes 90 ms and the loads 150 ms.
 
-A squad's routes take two or three times as long as single draws, however rare the ones that are left. On a grid of 300 by 300, 100 routes from corner to corner take 10 ms (test/squad.stet). The call also holds some 40 bytes for each way to turn off its routes, so it's slower and larger where nodes have thousands of links.
+A squad's routes take two to four times as long as single draws, however rare the ones that are left. On a grid of 300 by 300, 100 routes from corner to corner take 10 ms (test/squad.stet). The call also holds up to some 100 bytes for each link of its routes. A hub's links are added up once in each call, however many routes pass it, so 500 routes across a grid and through a node with 100,000 links take 20 ms, in a program of about 50 MB (test/hub.stet).
 
 A table searches the network once for each different goal when it's made, and again at each call of `loads`. It holds a copy of the network and its rows, but only one goal's plan at a time. test/study.stet has 40,000 rows and 200 goals, on a grid of 300 by 300. Making that table takes 10 s, and so do its loads. It needs under 50 MB, which is about 5% more than for one goal.

@@ -3,12 +3,13 @@
 
 pub module
 
-part src/routing, src/squad, src/crowd, src/goal_plan, src/trip_table
+part src/routing, src/squad, src/open_links, src/crowd, src/goal_plan, src/trip_table
 part src/lemmas/goals, src/lemmas/loads, src/lemmas/turns
 
 import random { Rng }
 import ./src/amount { Amount }
 import ./src/fork { Fork }
+import ./src/menu { Menu }
 import ./src/network {
   Distance, are_least_costs, distances_to, is_cheapest_way_on, max_cost, max_count,
 }

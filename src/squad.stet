@@ -3,14 +3,17 @@
 // Drawing again after a repeat could take forever, since the routes that are left may be very rare.
 // So those are kept in groups, by where they turn off the routes that have been listed. A group is
 // drawn by its total weight, and then a route within it by the usual walk. The rest of that group
-// is divided in the same way, by where it turns off the new route.
+// is divided in the same way, by where it turns off the new route. So a link that's too rare for
+// the walk is still in a group, and is drawn when its time comes.
 //
-// A link that's too rare for that walk still gets a group, which is drawn when its time comes.
+// A node may have very many links, so a group has a whole run of them, and is only divided when
+// it's drawn. A route adds at most two groups at each node.
 
 part of detours
 
-// The routes that follow a listed path for its first `at` links, and then take another link.
-data Turn { path: Frozen<List<Int>>, at: Size, link: Size }
+// The routes that follow a listed path for its first `at` links, and then take a link whose number
+// is in `low..high`.
+data Turn { path: Frozen<List<Int>>, at: Size, low: Size, high: Size }
 
 fn Routing.draw_distinct(self, start: Size, count: Int, edit rng: Rng) -> List<Route>
     fails CountError {
@@ -35,10 +38,13 @@ fn Routing.draw_distinct(self, start: Size, count: Int, edit rng: Rng) -> List<R
 
   // The count only decides when to stop, so a higher one only adds to the list.
   var routes = List<Route>(), turns = Race<Turn>.new(@tolerance), beginning = List<Int>()
+  var menus = Menus()
   while routes.size < count {
     invariant routes.size <= count and all_differ(routes)
     invariant if count == 0 { identical(rng, old rng) }
     invariant @can_begin(start, beginning)
+      and @are_turns(start, turns.entries())
+      and @are_menus(menus)
     invariant if routes.first() is some(first) {
       @can_draw(start, first.links)
     } else {
@@ -63,10 +69,10 @@ fn Routing.draw_distinct(self, start: Size, count: Int, edit rng: Rng) -> List<R
     if routes.size == count { break }
 
     latest = Frozen.of(routes[routes.size - 1].links)
-    @enter_turns(start, latest, beginning.size, edit turns, edit rng)
+    @enter_turns(start, latest, beginning.size, edit turns, edit menus, edit rng)
 
     turn = turns.next() else break
-    beginning = turn.path[..turn.at] + [turn.link]
+    beginning = @take_turn(start, turn, edit turns, edit menus, edit rng)
   }
 
   prove every path: List<Int> {
@@ -86,13 +92,14 @@ fn Routing.enter_turns(
   path: Frozen<List<Int>>,
   shared: Size,
   edit turns: Race<Turn>,
+  edit menus: Menus,
   edit rng: Rng,
 ) {
   proved require @serves(start) and @can_list(start, path) and shared <= path.size < max_count
-  proved require every turn in turns.entries() { @can_turn(start, turn) }
+  proved require @are_turns(start, turns.entries()) and @are_menus(menus)
   claim terminates
   claim never panics
-  claim every turn in turns.entries() { @can_turn(start, turn) }
+  claim @are_turns(start, turns.entries()) and @are_menus(menus)
   claim every other: List<Int> {
     if @can_list(start, other) {
       times_grouped(turns.entries(), other) + Int(other == path.value)
@@ -103,6 +110,7 @@ fn Routing.enter_turns(
   var detour = 0
   for at, taken in path {
     invariant 0 <= detour <= at * max_cost
+    invariant @are_turns(start, turns.entries()) and @are_menus(menus)
     invariant every other: List<Int> {
       if @can_list(start, other) {
         times_grouped(turns.entries(), other) + Int(agree(other, path, max(at, shared)))
@@ -111,7 +119,19 @@ fn Routing.enter_turns(
     }
 
     if at >= shared {
-      @enter_turns_at(start, path, at, detour, edit turns, edit rng)
+      below = Turn { path, at, low: 0, high: taken }
+      above = Turn { path, at, low: taken + 1, high: @links.size }
+      prove every other: List<Int> {
+        if @can_list(start, other) {
+          Int(below.covers(other)) + Int(above.covers(other)) + Int(agree(other, path, at + 1))
+            == Int(agree(other, path, at))
+        }
+      } by {
+        @routes_part_at_a_fork(start, path, other, at)
+      }
+
+      @enter_turn(start, below, detour, edit turns, edit menus, edit rng)
+      @enter_turn(start, above, detour, edit turns, edit menus, edit rng)
     }
 
     detour += detour_of(@links[taken], @distances)
@@ -124,62 +144,108 @@ fn Routing.enter_turns(
   }
 }
 
-// Enters the other links out of one node of the path. The detour is that of the links up to there.
-fn Routing.enter_turns_at(
+// Enters the turn, unless it has no routes. The detour is that of the links before it.
+fn Routing.enter_turn(
   self,
   start: Size,
-  path: Frozen<List<Int>>,
-  at: Size,
+  take turn: Turn,
   detour: Int,
   edit turns: Race<Turn>,
+  edit menus: Menus,
   edit rng: Rng,
 ) {
-  proved require @serves(start) and @can_list(start, path) and at < path.size
+  proved require @serves(start) and @is_on_a_route(start, turn)
   proved require 0 <= detour <= (max_count - 1) * max_cost
-  proved require every turn in turns.entries() { @can_turn(start, turn) }
+  proved require @are_turns(start, turns.entries()) and @are_menus(menus)
   claim terminates
   claim never panics
-  claim every turn in turns.entries() { @can_turn(start, turn) }
+  claim @are_turns(start, turns.entries()) and @are_menus(menus)
   claim every other: List<Int> {
     if @can_list(start, other) {
-      times_grouped(turns.entries(), other) + Int(agree(other, path, at + 1))
-        == times_grouped((old turns).entries(), other) + Int(agree(other, path, at))
-    }
-  }
-
-  fork = @forks[@links[path[at]].from]
-  for i, branch in fork.branches {
-    invariant every turn in turns.entries() { @can_turn(start, turn) }
-    invariant every other: List<Int> {
       times_grouped(turns.entries(), other)
-        == times_grouped((old turns).entries(), other) + Int(
-          agree(other, path, at)
-            and at < other.size
-            and other[at] != path[at]
-            and any done in 0..i {
-              fork.branches[done].link == other[at] and @is_open(@links[other[at]])
-            }
-        )
+        == times_grouped((old turns).entries(), other) + Int((old turn).covers(other))
     }
-
-    link = @links[branch.link]
-    extra = detour_of(link, @distances)
-    if branch.link == path[at] or (extra > 0 and @tolerance == 0.0) { continue }
-
-    turn = Turn { path, at, link: branch.link }
-    proof @open_link_is_a_turn(start, turn)
-    onward = @forks[link.to].log_weight_in(0.0)
-    turns.enter(turn, Amount { cost: detour + extra, log_factor: onward }, edit rng)
   }
 
   prove every other: List<Int> {
-    if @can_list(start, other) and agree(other, path, at) {
-      at < other.size and fork.has_link(other[at])
+    if @can_list(start, other) and turn.covers(other) {
+      @has_open_link(@node_of(turn), turn.low, turn.high)
     }
   } by {
-    @routes_part_at_a_fork(start, path, other, at)
+    @routes_part_at_a_fork(start, turn.path, other, turn.at)
   }
+
+  weight = @weight_between(@node_of(turn), turn.low, turn.high, edit menus) else return
+  turns.enter(turn, Amount { ..weight, cost: detour + weight.cost }, edit rng)
 }
+
+// Draws one of a turn's links, by halving their range, and enters the halves that lose. Returns the
+// path as far as that link.
+fn Routing.take_turn(
+  self,
+  start: Size,
+  turn: Turn,
+  edit turns: Race<Turn>,
+  edit menus: Menus,
+  edit rng: Rng,
+) -> List<Int> {
+  proved require @serves(start) and @can_turn(start, turn)
+  proved require @are_turns(start, turns.entries()) and @are_menus(menus)
+  claim terminates
+  claim never panics
+  claim @are_turns(start, turns.entries()) and @are_menus(menus) and @can_begin(start, result)
+  claim every other: List<Int> {
+    if @can_list(start, other) {
+      times_grouped(turns.entries(), other) + Int(agree(other, result, result.size))
+        == times_grouped((old turns).entries(), other) + Int(turn.covers(other))
+    }
+  }
+
+  var detour = 0
+  for at, number in turn.path[..turn.at] {
+    invariant 0 <= detour <= at * max_cost
+
+    detour += detour_of(@links[number], @distances)
+  }
+
+  var kept = turn
+  while kept.high - kept.low > 1 {
+    invariant kept.path == turn.path and kept.at == turn.at and @can_turn(start, kept)
+    invariant @are_turns(start, turns.entries()) and @are_menus(menus)
+    invariant every other: List<Int> {
+      if @can_list(start, other) {
+        times_grouped(turns.entries(), other) + Int(kept.covers(other))
+          == times_grouped((old turns).entries(), other) + Int(turn.covers(other))
+      }
+    }
+
+    decreases kept.high - kept.low
+
+    (winner, loser) = @draw_half(kept, edit menus, edit rng)
+    @enter_turn(start, loser, detour, edit turns, edit menus, edit rng)
+    kept = winner
+  }
+
+  proof @open_link_goes_on(start, turn.path, turn.at, kept.low)
+  turn.path[..turn.at] + [kept.low]
+}
+
+// Returns the turn's two halves, with the one that's drawn by their weights first.
+fn Routing.draw_half(self, turn: Turn, edit menus: Menus, edit rng: Rng) -> (Turn, Turn) {
+  proved require turn.at < turn.path.size and 0 <= turn.path[turn.at] < @links.size
+  proved require turn.high - turn.low > 1 and @has_open_link(@node_of(turn), turn.low, turn.high)
+  proved require @are_menus(menus)
+
+  middle = (turn.low + turn.high) / 2
+  lower = Turn { ..turn, high: middle }
+  upper = Turn { ..turn, low: middle }
+  below = @weight_between(@node_of(turn), turn.low, middle, edit menus) else return (upper, lower)
+  above = @weight_between(@node_of(turn), middle, turn.high, edit menus) else return (lower, upper)
+  chance = 1.0 / (1.0 + above.log_over(below, @tolerance).exp())
+  if rng.chance(chance) { (lower, upper) } else { (upper, lower) }
+}
+
+fn Routing.node_of(self, turn: Turn) -> Int { @links[turn.path[turn.at]].from }
 
 // All that's promised of each route in the list.
 spec fn Routing.is_drawn(self, start: Size, route: Route) -> Bool {

@@ -74,6 +74,14 @@ test "a squad may take every one of 200,000 lanes" {
   expect routes.map(route => route.links[0]).sorted() == List.filled_by(lanes, lane => lane)
 }
 
+test "and at a tiny tolerance, it takes them cheapest first" {
+  set_time_limit(120s)
+  lanes = List.filled_by(200_000, i => Link { from: 0, to: 1, cost: 1 + i * 7919 % 200_000 })
+  var rng = random.new(1)
+  routes = Plan.new(Network.new(2, lanes), 0, 1, 1e-9).draw_distinct(Int.max_value(), edit rng)
+  expect routes.map(route => route.cost) == List.filled_by(lanes.size, i => 1 + i)
+}
+
 // All the routes are equally likely, so the second takes the first one's lane half the time.
 test "a squad's routes are independent where each probability is too small for a float" {
   plan = Plan.new(double_chain(2000), 0, 2000, 1.0)

@@ -205,3 +205,46 @@ test "and so it does behind the longest detour, however tiny the tolerance" {
   expect ways.size == 7
   expect_fair_lists(Plan.new(map, 0, 2, tolerance), ways, 7, 20_000, 1)
 }
+
+// Node 1 has 14 ways on, which are listed among the other nodes' links.
+test "and so it does through a hub" {
+  set_time_limit(120s)
+  var rng = random.new(each(1..4))
+  var links: List<(Int, Int, Int)> = [(0, 1, 9), (0, 1, 9), (0, 1, 11)]
+  for _ in 0..7 {
+    links.push((1, 2, rng.between(5, 7)))
+    links.push((1, 3, rng.between(10, 12)))
+  }
+
+  links.extend([(2, 3, 5), (2, 3, 6)])
+  rng.shuffle(edit links)
+  map = network_of(4, links)
+  tolerance = each(0.0, 1e-20, 0.7, F64.infinity())
+  ways = model.ways(map.links, 0, 3, tolerance)
+  expect ways.size == 63
+  plan = Plan.new(map, 0, 3, tolerance)
+  expect_fair_lists(plan, model.for_a_squad(ways, tolerance), 3, 30_000, 1)
+  expect_fair_places(plan, model.for_a_squad(ways, tolerance))
+}
+
+// Deep in a list, no two beginnings are alike. So for each route, this adds up the chances that the
+// model gave it at every place, until it was drawn. On average, that comes to 1.
+fn expect_fair_places(plan: Plan, ways: [model.Way]) {
+  lists = 400
+  var rng = random.new(1), chances = Map<List<Int>, F64>()
+  for _ in 0..lists {
+    var left = copy ways
+    for route in plan.draw_distinct(Int.max_value(), edit rng) {
+      for way in left {
+        chances.get_or_insert(way.links, 0.0) += model.chance_among(way, left, plan.tolerance)
+      }
+
+      left.retain(way => way.links != route.links)
+    }
+
+    expect left.is_empty()
+  }
+
+  // Each list's sum has a variance of at most 1.
+  for _, chance in chances { expect chance.is_near(F64(lists), 6.0 * F64(lists).sqrt()) }
+}

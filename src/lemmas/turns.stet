@@ -3,7 +3,7 @@
 part of detours
 
 spec fn Turn.covers(self, path: [Int]) -> Bool {
-  agree(path, @path, @at) and @at < path.size and path[@at] == @link
+  agree(path, @path, @at) and @at < path.size and @low <= path[@at] < @high
 }
 
 spec fn times_grouped(turns: [Turn], path: [Int]) -> Int { turns.count(turn => turn.covers(path)) }
@@ -12,8 +12,36 @@ spec fn times_listed(routes: [Route], path: [Int]) -> Int {
   routes.count(route => route.links == path)
 }
 
+spec fn Routing.is_on_a_route(self, start: Size, turn: Turn) -> Bool {
+  turn.at < turn.path.size < max_count and @can_list(start, turn.path)
+}
+
 spec fn Routing.can_turn(self, start: Size, turn: Turn) -> Bool {
-  turn.at < turn.path.size and @can_begin(start, turn.path[..turn.at] + [turn.link])
+  @is_on_a_route(start, turn)
+    and @has_open_link(@links[turn.path[turn.at]].from, turn.low, turn.high)
+}
+
+spec fn Routing.are_turns(self, start: Size, turns: [Turn]) -> Bool {
+  every turn in turns { @can_turn(start, turn) }
+}
+
+spec fn Routing.has_open_link(self, node: Int, low: Int, high: Int) -> Bool {
+  0 <= node < @forks.size and any branch in @forks[node].branches {
+    low <= branch.link < high and @is_open(@links[branch.link])
+  }
+}
+
+// The menu has just those of the node's links that a squad may take.
+spec fn Routing.is_menu_of(self, node: Int, menu: Menu) -> Bool {
+  0 <= node < @forks.size
+    and (every number in menu.links { @has_open_link(node, number, number + 1) })
+    and every branch in @forks[node].branches {
+      if @is_open(@links[branch.link]) { menu.links.has(branch.link) }
+    }
+}
+
+spec fn Routing.are_menus(self, menus: Menus) -> Bool {
+  every node, menu in menus { @is_menu_of(node, menu) }
 }
 
 proof fn Routing.beginning_is_a_path(self, start: Size, path: [Int]) {
@@ -29,11 +57,10 @@ proof fn Routing.beginning_is_a_path(self, start: Size, path: [Int]) {
   if path.size > 0 { @beginning_is_a_path(start, path[..path.size - 1]) }
 }
 
-proof fn Routing.open_link_is_a_turn(self, start: Size, turn: Turn) {
-  require @can_list(start, turn.path), turn.at < turn.path.size
-  require is_way_on(@links, @distances, @links[turn.path[turn.at]].from, turn.link)
-  require @is_open(@links[turn.link])
-  claim @can_turn(start, turn)
+proof fn Routing.open_link_goes_on(self, start: Size, path: [Int], at: Int, number: Int) {
+  require @can_list(start, path), 0 <= at < path.size
+  require @has_open_link(@links[path[at]].from, number, number + 1)
+  claim @can_begin(start, path[..at] + [number])
 }
 
 proof fn Routing.suitable_route_can_be_listed(self, start: Size, path: [Int]) {
