@@ -1,7 +1,7 @@
 # Notes
 
 ## Open questions about the spec
-- **What if a squad's count is more than there are routes?** The ticket doesn't say. Here the list has every route that can be drawn, once each, and is shorter than the count. The alternative is to refuse the count, but a caller can't easily know how many routes there are.
+None.
 
 ## Rules that must always hold
 1. Every route goes from the start to the goal along the links that I gave, and never visits a node twice.
@@ -12,7 +12,7 @@
 6. No eligible route is left out of a plan, or counted twice.
 7. From any start, a goal's plan has exactly the routes and probabilities of a plan for that one trip, and the same seed draws the same route.
 8. For the same seed, the loads of a table or a crowd don't change when its rows are reordered, a row is split in two, or a row of no travelers is added.
-9. No call panics or runs forever, unless I pass a negative number of travelers to a plan for one trip.
+9. No call panics or runs forever, unless I pass a negative number of travelers to a plan for one trip, or it runs out of memory. A squad's count has no limit, and nodes should be numbered without gaps, so running out on either is my own risk.
 10. Every route in a squad's list is eligible, and no two have the same links.
 11. For the same start, count and seed, a goal's plan gives the same list as a plan for that one trip.
 12. A program that uses any of the package's calls can be released.

@@ -32,7 +32,7 @@ demo/main.stet draws walkers' routes across a park, and the grass that a crowd w
 
 | Call | What it gives |
 |-|-|
-| `Network.new(node_count, links)` | A network that any number of plans can share. It fails if a link names a missing node, or if its cost isn't from 1 to 4,294,967,295. Costs are whole numbers, so scale a length to centimeters, for example. Loops and parallel links are allowed. |
+| `Network.new(node_count, links)` | A network that any number of plans can share. It fails if a link names a missing node, or if its cost isn't from 1 to 4,294,967,295. Costs are whole numbers, so scale a length to centimeters, for example. Loops and parallel links are allowed. Number the nodes without gaps: unused numbers take memory too, and running out is your own risk (see Speed). |
 | `Plan.new(network, start, goal, tolerance)` | A plan for one trip, with its `least_cost`. It fails if an endpoint is missing, the tolerance is negative or NaN, or the goal is unreachable. |
 | `plan.draw(edit rng)` | A random route, with its `nodes`, `links`, `cost`, `probability` and `log_probability`. Use the last on large networks, where one route's probability can be too small for a float. |
 | `plan.draw_distinct(count, edit rng)` | Up to `count` routes, all different (see Different routes for a squad). |
@@ -126,6 +126,7 @@ Console.print("{gate.draw_distinct(start: 0, count: 4, edit rng).size}")  // 2
 - The first route is the one that `draw` would give. Each later one is drawn from those that aren't in the list yet, in proportion to their probabilities. For the same seed, a higher count only adds to the end.
 - Each route carries the probability that it has in a single draw, wherever it is in the list.
 - **The list is shorter than the count if the routes run out.** It then has every eligible route, even those that are too rare for `draw` to give. At a tolerance of 0, it only has the cheapest ones.
+- A count has no limit, and the whole list is held in memory. A large network has far more routes than fit there, so running out is your own risk.
 - A count of 0 gives an empty list, and a negative one fails with a `CountError`, `:negative_count`. A goal's plan checks the start first. None of these touches your generator.
 
 ## Which routes, and how often
