@@ -138,7 +138,7 @@ A route is *eligible* if each of its links leads closer to the goal, which means
 - On a grid of two-way links that all cost the same, every eligible route is a cheapest one, so the tolerance changes nothing. Vary the costs to get detours.
 
 ## Precision
-Chances are floats, and each fork on a route adds a few roundings to their error. Draws and loads then round a link's chance at its node down to a multiple of about 2^-62, so a rarer link is never taken, though its chance is still reported. In the largest crowd, of 2^63 - 1, a rare link can be two travelers short of its expected traffic.
+Chances are floats, and each fork on a route adds a few roundings to their error. Single draws and loads then round a link's chance at its node down to a multiple of about 2^-62, so a rarer link is never taken, though its chance is still reported. In the largest crowd, of 2^63 - 1, a rare link can be two travelers short of its expected traffic.
 
 A squad goes on to such links once the likelier routes are in its list. It compares routes by the exact difference of their costs, so no tolerance above 0 is too tiny for it. At the tiniest, the routes come cheapest first, and those of equal cost in a random order, though their `probability` is 0 and their `log_probability` may be minus infinity.
 

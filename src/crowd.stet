@@ -129,14 +129,14 @@ fn add_load(links: [Link], edit loads: List<Int>, number: Size, count: Int) {
     arrivals(links, loads, node)
       == arrivals(links, old loads, node) + only_at(links[number].to, node, count)
   } by {
-    one_load_changes_one_term(links, old loads, loads, number, node)
+    one_load_changes_one_term(links, old loads, loads, number, node)  // A user's release needs it.
   }
 
   claim every node: Int {
     departures(links, loads, node)
       == departures(links, old loads, node) + only_at(links[number].from, node, count)
   } by {
-    one_load_changes_one_term(links, old loads, loads, number, node)
+    one_load_changes_one_term(links, old loads, loads, number, node)  // A user's release needs it.
   }
 
   loads[number] += count

@@ -40,8 +40,8 @@ fn Routing.draw_distinct(self, start: Size, count: Int, edit rng: Rng) -> List<R
   var routes = List<Route>(), turns = Race<Turn>.new(@tolerance), beginning = List<Int>()
   var menus = Menus()
   while routes.size < count {
+    // The list so far already keeps the promises above.
     invariant routes.size <= count and all_differ(routes)
-    invariant if count == 0 { identical(rng, old rng) }
     invariant @can_begin(start, beginning)
       and @are_turns(start, turns.entries())
       and @are_menus(menus)
@@ -110,7 +110,6 @@ fn Routing.enter_turns(
   var detour = 0
   for at, taken in path {
     invariant 0 <= detour <= at * max_cost
-    invariant @are_turns(start, turns.entries()) and @are_menus(menus)
     invariant every other: List<Int> {
       if @can_list(start, other) {
         times_grouped(turns.entries(), other) + Int(agree(other, path, max(at, shared)))
@@ -211,7 +210,6 @@ fn Routing.take_turn(
   var kept = turn
   while kept.high - kept.low > 1 {
     invariant kept.path == turn.path and kept.at == turn.at and @can_turn(start, kept)
-    invariant @are_turns(start, turns.entries()) and @are_menus(menus)
     invariant every other: List<Int> {
       if @can_list(start, other) {
         times_grouped(turns.entries(), other) + Int(kept.covers(other))

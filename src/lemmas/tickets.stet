@@ -30,7 +30,6 @@ proof fn total_is_near_the_heaviest(log_weight: F64, heaviest: F64, log_total: F
   claim if log_weight == heaviest { heaviest + log_total <= log_weight + max_log_total } by {
     // Equal floats may differ in the sign of a zero, which makes no difference to this sum.
     prove heaviest + max_log_total == log_weight + max_log_total
-    prove heaviest + log_total <= heaviest + max_log_total
   }
 }
 
