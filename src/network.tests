@@ -22,6 +22,14 @@ test "the number of nodes is checked" {
   expect Network.new(each(-1, max_count + 1), []) fails :bad_size
 }
 
+test "a network's size is checked first, and then its links in order" {
+  free_first: List<Link> = [link(0, 1, 0), link(0, 2, 5)]
+  stray_second: List<Link> = [link(0, 1, 5), link(0, 2, 0)]
+  expect Network.new(2, free_first) fails :bad_cost(0)
+  expect Network.new(2, stray_second) fails :bad_end(1)
+  expect Network.new(-1, each(free_first, stray_second)) fails :bad_size
+}
+
 test "a refusal names the link and the limit" {
   expect "{NetworkError.bad_cost(3)}" == "link 3 needs a cost from 1 to 4294967295"
   expect "{NetworkError.bad_end(3)}" == "link 3 starts or ends at a node that isn't in the network"

@@ -1,6 +1,6 @@
 import detours { Plan, Travelers }
 import random
-import ./maps { Town, diamond, grid, network_of, town_size }
+import ./maps { Town, diamond, grid, lanes_costing, network_of, town_size }
 import ./model { surpluses }
 
 test "everyone leaves the start and reaches the goal" (
@@ -64,6 +64,14 @@ test "a very rare link gets its share of a crowd that's large enough" {
 
   // Rounding the load accounts for one traveler, and rounding the chance to 2^-62 for a quarter.
   expect F64(plan.loads(crowd, edit rng)[1]).is_near(expected, 1.25)
+}
+
+test "a link that's too rare to be drawn has expected traffic, but never a load" (seed: Int) {
+  plan = Plan.new(network_of(2, lanes_costing([1000, 2100])), 0, 1, 25.0)
+  var rng = random.new(seed)
+  everyone = Int.max_value()
+  expect plan.expected_traffic(everyone)[1].to_fixed(3) == "0.718"
+  expect plan.loads(everyone, edit rng) == [everyone, 0]
 }
 
 test "a crowd that divides evenly is divided exactly" (seed: Int) {

@@ -55,6 +55,9 @@ pub fn three_ways() -> Network {
   network_of(6, [(0, 1, 20), (1, 3, 20), (0, 2, 25), (2, 3, 25), (0, 3, 60), (4, 0, 10)])
 }
 
+// Links from node 0 to node 1, with these costs.
+pub fn lanes_costing(costs: [Int]) -> List<(Int, Int, Int)> { costs.map(cost => (0, 1, cost)) }
+
 // A row of nodes, each joined to the next by two links that cost 1. It has 2^length routes.
 pub fn double_chain(length: Size) -> Network {
   Network.new(length + 1, List.filled_by(2 * length, i => Link {

@@ -1,6 +1,6 @@
 import detours { CountError, Link, Network, Plan, Route }
 import random
-import ./maps { Town, diamond, double_chain, grid, network_of, three_ways }
+import ./maps { Town, diamond, double_chain, grid, lanes_costing, network_of, three_ways }
 import ./model { is_plausible }
 
 const seeds = 20_000
@@ -123,6 +123,48 @@ test "routes whose probability is too small for a float come cheapest first" (se
   expect squad(Plan.new(three_ways(), 0, 3, 0.001), 4, seed)
       .map(route => (route.probability, route.log_probability))
     == [(1.0, 0.0), (0.0, -10_000.0), (0.0, -20_000.0)]
+}
+
+test "links that lead no closer get no route and no chance, at either end of the tolerances" (
+  seed: Int,
+) {
+  map = Network.new(
+    4,
+    diamond().links.value + [Link { from: 1, to: 1, cost: 1 }, Link { from: 3, to: 0, cost: 1 }],
+  )
+
+  aimless = Plan.new(map, 0, 3, F64.infinity())
+  expect squad(aimless, 10, seed).map(route => route.links).sorted() == [[0, 1], [2, 3], [4]]
+  expect aimless.link_chances()[..5].all(chance => chance.to_fixed(3) == "0.333")
+  expect aimless.link_chances()[5..] == [0.0, 0.0, 0.0]
+
+  strict = Plan.new(map, 0, 3, 0.0)
+  expect squad(strict, 10, seed).map(route => route.links).sorted() == [[0, 1], [2, 3]]
+  dear = strict.route_along([4]) else panic("it's eligible")
+  expect dear.cost == 6 and dear.probability == 0.0 and dear.log_probability == -F64.infinity()
+}
+
+test "a squad gets a route whose log probability is minus infinity" (seed: Int) {
+  routes = squad(Plan.new(network_of(2, lanes_costing([1000, 2100])), 0, 1, 5e-324), 2, seed)
+  expect routes.map(route => route.links) == [[0], [1]]
+  expect routes[1].probability == 0.0 and routes[1].log_probability == -F64.infinity()
+}
+
+// The links that a squad of 20 takes, from among lanes with these costs.
+fn lanes_taken(costs: [Int], tolerance: F64, seed: Int) -> List<Int> {
+  plan = Plan.new(network_of(2, lanes_costing(costs)), 0, 1, tolerance)
+  squad(plan, 20, seed).map(route => route.links[0])
+}
+
+// A node with more than eight ways on is a hub.
+test "lanes come cheapest first at a tiny tolerance, whether or not they make a hub" (seed: Int) {
+  eight: List<Int> = [14, 11, 17, 10, 16, 12, 15, 13]
+  expect lanes_taken(eight, 0.001, seed) == [3, 1, 5, 7, 0, 6, 4, 2]
+  expect lanes_taken(eight, 0.0, seed) == [3]
+
+  taken = lanes_taken(eight + [10], 0.001, seed)
+  expect taken[..2].sorted() == [3, 8] and taken[2..] == [1, 5, 7, 0, 6, 4, 2]
+  expect lanes_taken(eight + [10], 0.0, seed).sorted() == [3, 8]
 }
 
 // Links 1 and 2 hold just 2 tickets and 1 in a single draw's lottery, but their odds are e to 1.

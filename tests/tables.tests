@@ -1,5 +1,5 @@
 import detours { Network, TableError, TripRow, TripTable }
-import ./maps { Count, Demand, Node, Town, rows_of, town_size, village }
+import ./maps { Count, Demand, Node, Town, rows_of, three_ways, town_size, village }
 import ./model
 
 test "a table gives each link's expected traffic, and each row's costs" {
@@ -10,6 +10,16 @@ test "a table gives each link's expected traffic, and each row's costs" {
   expect study.least_costs == [40, 30, 75, 0, none]
   expect study.average_costs.map(cost => cost?.to_fixed(3) else "none")
     == ["42.689", "30.000", "75.000", "0.000", "none"]
+}
+
+test "a row of no travelers has its costs, but adds no traffic" {
+  rows = rows_of([(0, 3, 5), (4, 3, 0), (5, 3, 0), (4, 1, 0), (5, 5, 3)])
+  study = TripTable.new(three_ways(), rows, F64.infinity())
+  expect study.least_costs == [40, 50, none, 30, 0]
+  expect study.average_costs.map(cost => cost?.to_fixed(3) else "none")
+    == ["50.000", "60.000", "none", "30.000", "0.000"]
+  expect study.expected_traffic.map(traffic => traffic.to_fixed(3))
+    == ["1.667", "1.667", "1.667", "1.667", "1.667", "0.000"]
 }
 
 test "a table's traffic and costs are the model's" (town: Town, demand: Demand) {
