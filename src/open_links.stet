@@ -59,3 +59,27 @@ fn Routing.weight_by(self, number: Size) -> Amount? {
   if detour > 0 and @tolerance == 0.0 { return none }
   Amount { cost: detour, log_factor: @forks[link.to].log_weight_in(0.0) }
 }
+
+// Of the links that lead closer, a squad may take this one.
+spec fn Routing.is_open(self, link: Link) -> Bool {
+  @tolerance > 0.0 or is_cheapest_way_on(link, @distances)
+}
+
+spec fn Routing.has_open_link(self, node: Int, low: Int, high: Int) -> Bool {
+  0 <= node < @forks.size and any branch in @forks[node].branches {
+    low <= branch.link < high and @is_open(@links[branch.link])
+  }
+}
+
+// The menu has just those of the node's links that a squad may take.
+spec fn Routing.is_menu_of(self, node: Int, menu: Menu) -> Bool {
+  0 <= node < @forks.size
+    and (every number in menu.links { @has_open_link(node, number, number + 1) })
+    and every branch in @forks[node].branches {
+      if @is_open(@links[branch.link]) { menu.links.has(branch.link) }
+    }
+}
+
+spec fn Routing.are_menus(self, menus: Menus) -> Bool {
+  every node, menu in menus { @is_menu_of(node, menu) }
+}

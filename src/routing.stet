@@ -73,8 +73,7 @@ fn Routing.draw(self, start: Size, edit rng: Rng) -> Route {
   proved require @serves(start)
   claim terminates
   claim never panics
-  claim @can_draw(start, result.links) and @is_true_to_its_links(start, result)
-  claim leads(@links, result.links, start, @goal) and never_revisits(result.nodes)
+  claim @is_sound(start, result) and @can_draw(start, result.links)
   claim if @tolerance == 0.0 { @distances[start] == result.cost }
 
   @draw_rest(start, [], edit rng)
@@ -82,26 +81,25 @@ fn Routing.draw(self, start: Size, edit rng: Rng) -> Route {
 
 // Draws one of the routes that begin with these links.
 fn Routing.draw_rest(self, start: Size, take path: List<Int>, edit rng: Rng) -> Route {
-  proved require @serves(start) and @can_begin(start, path)
+  proved require @serves(start) and @is_eligible_so_far(start, path)
   claim terminates
   claim never panics
-  claim @can_list(start, result.links) and @is_true_to_its_links(start, result)
-  claim leads(@links, result.links, start, @goal) and never_revisits(result.nodes)
-  claim if @tolerance == 0.0 { @distances[start] == result.cost }
-  claim agree(result.links, old path, (old path).size) and result.links.size < max_count
+  claim @is_sound(start, result) and result.links.size < max_count
+  claim agree(result.links, old path, (old path).size)
   claim if (old path).is_empty() { @can_draw(start, result.links) }
+  claim if @tolerance == 0.0 and @has_no_detour(old path) { @distances[start] == result.cost }
 
   proof @beginning_is_a_path(start, path)
   var node: Int = if path.last() is some(last) { @links[last].to } else { start }
   while node != @goal {
-    invariant @can_begin(start, path) and node == @node_after(start, path, path.size)
+    invariant @is_eligible_so_far(start, path) and node == @node_after(start, path, path.size)
     invariant agree(path, old path, (old path).size) and @serves(node)
     invariant leads(@links, path, start, node)
     invariant if (old path).is_empty() {
       every number in path { @may_take(number) }
     }
 
-    invariant if @tolerance == 0.0 {
+    invariant if @tolerance == 0.0 and @has_no_detour(old path) {
       cost_of(@links, path) + rank(@distances, node) == rank(@distances, start)
     }
 
@@ -199,33 +197,28 @@ proof fn Routing.dearer_is_no_likelier(self, start: Size, cheap: Int, dear: Int)
   longer_detour_weighs_no_more(cheap - least, dear - least, @tolerance)
 }
 
+proof fn Routing.beginning_is_a_path(self, start: Size, path: [Int]) {
+  require @serves(start), @is_eligible_so_far(start, path)
+
+  spec end = @node_after(start, path, path.size)
+  claim @serves(end) and leads(@links, path, start, end)
+
+  spec detour = cost_of(@links, path) + rank(@distances, end) - rank(@distances, start)
+  claim detour >= 0
+  claim (detour == 0) == @has_no_detour(path)
+
+  if path.size > 0 { @beginning_is_a_path(start, path[..path.size - 1]) }
+}
+
 // Each link leaves the node that the path has got to, and leads closer to the goal.
-spec fn Routing.is_begun(self, start: Size, path: [Int]) -> Bool {
+spec fn Routing.is_eligible_so_far(self, start: Size, path: [Int]) -> Bool {
   every i, number in path {
     is_way_on(@links, @distances, @node_after(start, path, i), number)
   }
 }
 
 spec fn Routing.is_eligible(self, start: Size, path: [Int]) -> Bool {
-  @is_begun(start, path) and @node_after(start, path, path.size) == @goal
-}
-
-// Every eligible route does, however unlikely it is. With no tolerance, only the cheapest do.
-spec fn Routing.suits_a_squad(self, start: Size, path: [Int]) -> Bool {
-  @is_eligible(start, path) and (@tolerance > 0.0 or @distances[start] == cost_of(@links, path))
-}
-
-// A squad's route may begin this way. These two put the rule above in terms of each link.
-spec fn Routing.can_begin(self, start: Size, path: [Int]) -> Bool {
-  @is_begun(start, path) and every number in path { @is_open(@links[number]) }
-}
-
-spec fn Routing.can_list(self, start: Size, path: [Int]) -> Bool {
-  @can_begin(start, path) and @node_after(start, path, path.size) == @goal
-}
-
-spec fn Routing.is_open(self, link: Link) -> Bool {
-  @tolerance > 0.0 or is_cheapest_way_on(link, @distances)
+  @is_eligible_so_far(start, path) and @node_after(start, path, path.size) == @goal
 }
 
 // Each link also holds some tickets at its fork, so a single draw may give this route.
@@ -237,12 +230,27 @@ spec fn Routing.may_take(self, number: Int) -> Bool {
   0 <= number < @links.size and @forks[@links[number].from].may_take_link(number)
 }
 
+// Each link is the first of a cheapest path from the node that it leaves.
+spec fn Routing.has_no_detour(self, path: [Int]) -> Bool {
+  every number in path {
+    0 <= number < @links.size and is_cheapest_way_on(@links[number], @distances)
+  }
+}
+
 spec fn Routing.node_after(self, start: Size, path: [Int], steps: Int) -> Int {
   if path.get(steps - 1) is some(number) and @links.get(number) is some(link) {
     link.to
   } else {
     start
   }
+}
+
+// What's promised of every route that's drawn, alone or for a squad.
+spec fn Routing.is_sound(self, start: Size, route: Route) -> Bool {
+  @is_eligible(start, route.links)
+    and @is_true_to_its_links(start, route)
+    and leads(@links, route.links, start, @goal)
+    and never_revisits(route.nodes)
 }
 
 // The route's nodes and cost are those of its links, and its probability depends only on its cost.

@@ -1,13 +1,13 @@
 // Draws several routes, all different.
 //
 // Drawing again after a repeat could take forever, since the routes that are left may be very rare.
-// So those are kept in groups, by where they turn off the routes that have been listed. A group is
-// drawn by its total weight, and then a route within it by the usual walk. The rest of that group
-// is divided in the same way, by where it turns off the new route. So a link that's too rare for
-// the walk is still in a group, and is drawn when its time comes.
+// So those are sorted by where they turn off the routes that have been listed, and a `Turn` covers
+// all that turn off at one place. A turn is drawn by its total weight, and then one of its routes
+// by the usual walk. The rest of its routes go into new turns, by where they leave the new route.
+// So a link that's too rare for the walk is still in a turn, and is drawn when its time comes.
 //
-// A node may have very many links, so a group has a whole run of them, and is only divided when
-// it's drawn. A route adds at most two groups at each node.
+// A node may have very many links, so a turn has a whole run of them, and is only divided when it's
+// drawn. A route adds at most two turns at each node.
 
 part of detours
 
@@ -25,7 +25,9 @@ fn Routing.draw_distinct(self, start: Size, count: Int, edit rng: Rng) -> List<R
   claim if succeeds { result.size <= count and all_differ(result) }
   claim if succeeds and result.first() is some(first) { @can_draw(start, first.links) }
   claim if succeeds {
-    every route in result { @is_drawn(start, route) }
+    every route in result {
+      @is_sound(start, route) and @suits_a_squad(start, route.links)
+    }
   }
 
   claim if succeeds and result.size < count {
@@ -42,7 +44,7 @@ fn Routing.draw_distinct(self, start: Size, count: Int, edit rng: Rng) -> List<R
   while routes.size < count {
     // The list so far already keeps the promises above.
     invariant routes.size <= count and all_differ(routes)
-    invariant @can_begin(start, beginning)
+    invariant @suits_a_squad_so_far(start, beginning)
       and @are_turns(start, turns.entries())
       and @are_menus(menus)
     invariant if routes.first() is some(first) {
@@ -51,11 +53,11 @@ fn Routing.draw_distinct(self, start: Size, count: Int, edit rng: Rng) -> List<R
       beginning.is_empty()
     }
 
-    // Each route is in just one place: the list, a group that waits, or the group being drawn.
+    // Each route is in just one place: the list, a turn that waits, or the turn being drawn.
     invariant every path: List<Int> {
-      if @can_list(start, path) {
+      if @suits_a_squad(start, path) {
         times_listed(routes, path)
-            + times_grouped(turns.entries(), path)
+            + times_covered(turns.entries(), path)
             + Int(agree(path, beginning, beginning.size))
           == 1
       }
@@ -75,12 +77,6 @@ fn Routing.draw_distinct(self, start: Size, count: Int, edit rng: Rng) -> List<R
     beginning = @take_turn(start, turn, edit turns, edit menus, edit rng)
   }
 
-  prove every path: List<Int> {
-    if @suits_a_squad(start, path) { @can_list(start, path) }
-  } by {
-    @suitable_route_can_be_listed(start, path)
-  }
-
   routes
 }
 
@@ -95,15 +91,15 @@ fn Routing.enter_turns(
   edit menus: Menus,
   edit rng: Rng,
 ) {
-  proved require @serves(start) and @can_list(start, path) and shared <= path.size < max_count
+  proved require @serves(start) and @suits_a_squad(start, path) and shared <= path.size < max_count
   proved require @are_turns(start, turns.entries()) and @are_menus(menus)
   claim terminates
   claim never panics
   claim @are_turns(start, turns.entries()) and @are_menus(menus)
   claim every other: List<Int> {
-    if @can_list(start, other) {
-      times_grouped(turns.entries(), other) + Int(other == path.value)
-        == times_grouped((old turns).entries(), other) + Int(agree(other, path, shared))
+    if @suits_a_squad(start, other) {
+      times_covered(turns.entries(), other) + Int(other == path.value)
+        == times_covered((old turns).entries(), other) + Int(agree(other, path, shared))
     }
   }
 
@@ -111,9 +107,9 @@ fn Routing.enter_turns(
   for at, taken in path {
     invariant 0 <= detour <= at * max_cost
     invariant every other: List<Int> {
-      if @can_list(start, other) {
-        times_grouped(turns.entries(), other) + Int(agree(other, path, max(at, shared)))
-          == times_grouped((old turns).entries(), other) + Int(agree(other, path, shared))
+      if @suits_a_squad(start, other) {
+        times_covered(turns.entries(), other) + Int(agree(other, path, max(at, shared)))
+          == times_covered((old turns).entries(), other) + Int(agree(other, path, shared))
       }
     }
 
@@ -121,7 +117,7 @@ fn Routing.enter_turns(
       below = Turn { path, at, low: 0, high: taken }
       above = Turn { path, at, low: taken + 1, high: @links.size }
       prove every other: List<Int> {
-        if @can_list(start, other) {
+        if @suits_a_squad(start, other) {
           Int(below.covers(other)) + Int(above.covers(other)) + Int(agree(other, path, at + 1))
             == Int(agree(other, path, at))
         }
@@ -137,7 +133,7 @@ fn Routing.enter_turns(
   }
 
   prove every other: List<Int> {
-    if @can_list(start, other) { agree(other, path, path.size) == (other == path.value) }
+    if @suits_a_squad(start, other) { agree(other, path, path.size) == (other == path.value) }
   } by {
     @routes_end_at_the_goal(start, path, other)
   }
@@ -160,14 +156,14 @@ fn Routing.enter_turn(
   claim never panics
   claim @are_turns(start, turns.entries()) and @are_menus(menus)
   claim every other: List<Int> {
-    if @can_list(start, other) {
-      times_grouped(turns.entries(), other)
-        == times_grouped((old turns).entries(), other) + Int((old turn).covers(other))
+    if @suits_a_squad(start, other) {
+      times_covered(turns.entries(), other)
+        == times_covered((old turns).entries(), other) + Int((old turn).covers(other))
     }
   }
 
   prove every other: List<Int> {
-    if @can_list(start, other) and turn.covers(other) {
+    if @suits_a_squad(start, other) and turn.covers(other) {
       @has_open_link(@node_of(turn), turn.low, turn.high)
     }
   } by {
@@ -192,11 +188,13 @@ fn Routing.take_turn(
   proved require @are_turns(start, turns.entries()) and @are_menus(menus)
   claim terminates
   claim never panics
-  claim @are_turns(start, turns.entries()) and @are_menus(menus) and @can_begin(start, result)
+  claim @are_turns(start, turns.entries())
+    and @are_menus(menus)
+    and @suits_a_squad_so_far(start, result)
   claim every other: List<Int> {
-    if @can_list(start, other) {
-      times_grouped(turns.entries(), other) + Int(agree(other, result, result.size))
-        == times_grouped((old turns).entries(), other) + Int(turn.covers(other))
+    if @suits_a_squad(start, other) {
+      times_covered(turns.entries(), other) + Int(agree(other, result, result.size))
+        == times_covered((old turns).entries(), other) + Int(turn.covers(other))
     }
   }
 
@@ -211,9 +209,9 @@ fn Routing.take_turn(
   while kept.high - kept.low > 1 {
     invariant kept.path == turn.path and kept.at == turn.at and @can_turn(start, kept)
     invariant every other: List<Int> {
-      if @can_list(start, other) {
-        times_grouped(turns.entries(), other) + Int(kept.covers(other))
-          == times_grouped((old turns).entries(), other) + Int(turn.covers(other))
+      if @suits_a_squad(start, other) {
+        times_covered(turns.entries(), other) + Int(kept.covers(other))
+          == times_covered((old turns).entries(), other) + Int(turn.covers(other))
       }
     }
 
@@ -245,11 +243,12 @@ fn Routing.draw_half(self, turn: Turn, edit menus: Menus, edit rng: Rng) -> (Tur
 
 fn Routing.node_of(self, turn: Turn) -> Int { @links[turn.path[turn.at]].from }
 
-// All that's promised of each route in the list.
-spec fn Routing.is_drawn(self, start: Size, route: Route) -> Bool {
-  @can_list(start, route.links)
-    and @is_true_to_its_links(start, route)
-    and leads(@links, route.links, start, @goal)
-    and never_revisits(route.nodes)
-    and if @tolerance == 0.0 { @distances[start] == route.cost }
+// Every eligible route does, however unlikely it is. With no tolerance, only the cheapest do.
+spec fn Routing.suits_a_squad(self, start: Size, path: [Int]) -> Bool {
+  @is_eligible(start, path) and (@tolerance > 0.0 or @distances[start] == cost_of(@links, path))
+}
+
+// The same rule, for a path that may not have reached the goal yet.
+spec fn Routing.suits_a_squad_so_far(self, start: Size, path: [Int]) -> Bool {
+  @is_eligible_so_far(start, path) and (@tolerance > 0.0 or @has_no_detour(path))
 }
