@@ -12,7 +12,8 @@ type Routing {
   order: List<Size>,  // The nodes that have branches, nearest to the goal first.
 }
   claim @forks.size == @distances.size and @goal < @forks.size
-  claim @forks.size <= max_count and every link in @links { link.is_valid(@forks.size) }
+  claim @forks.size <= max_count and @links.size <= max_count
+  claim every link in @links { link.is_valid(@forks.size) }
   claim are_least_costs(@links, @distances, @goal)
   claim is_nearest_first(@distances, @order) and @order.all_distinct(node => node)
   claim every node in @order {

@@ -12,8 +12,14 @@
 part of detours
 
 // The routes that follow a listed path for its first `at` links, and then take a link whose number
-// is in `low..high`.
-data Turn { path: Frozen<List<Int>>, at: Size, low: Size, high: Size }
+// is in `low..high`. The detour is that of those first links. A search holds very many turns, so
+// their fields are no wider than they need be.
+data Turn { path: Frozen<List<Int>>, detour: Int, at: u32, low: u32, high: u32 }
+
+// The state of one call's search for more routes. Its turns cover the routes that are left.
+type Search { routing: read Routing, start: Size, turns: Race<Turn>, menus: Menus }
+  claim @routing.serves(@start) and @routing.are_menus(@menus)
+  claim every turn in @turns.entries() { @routing.can_turn(@start, turn) }
 
 fn Routing.draw_distinct(self, start: Size, count: Int, edit rng: Rng) -> List<Route>
     fails CountError {
@@ -39,14 +45,12 @@ fn Routing.draw_distinct(self, start: Size, count: Int, edit rng: Rng) -> List<R
   if count < 0 { fail :negative_count }
 
   // The count only decides when to stop, so a higher one only adds to the list.
-  var routes = List<Route>(), turns = Race<Turn>.new(@tolerance), beginning = List<Int>()
-  var menus = Menus()
+  var search = Search { routing: self, start, turns: Race<Turn>.new(@tolerance), menus: Menus() }
+  var routes = List<Route>(), beginning = List<Int>()
   while routes.size < count {
     // The list so far already keeps the promises above.
     invariant routes.size <= count and all_differ(routes)
     invariant @suits_a_squad_so_far(start, beginning)
-      and @are_turns(start, turns.entries())
-      and @are_menus(menus)
     invariant if routes.first() is some(first) {
       @can_draw(start, first.links)
     } else {
@@ -57,7 +61,7 @@ fn Routing.draw_distinct(self, start: Size, count: Int, edit rng: Rng) -> List<R
     invariant every path: List<Int> {
       if @suits_a_squad(start, path) {
         times_listed(routes, path)
-            + times_covered(turns.entries(), path)
+            + search.times_covered(path)
             + Int(agree(path, beginning, beginning.size))
           == 1
       }
@@ -70,11 +74,8 @@ fn Routing.draw_distinct(self, start: Size, count: Int, edit rng: Rng) -> List<R
     routes.push(route)
     if routes.size == count { break }
 
-    latest = Frozen.of(routes[routes.size - 1].links)
-    @enter_turns(start, latest, beginning.size, edit turns, edit menus, edit rng)
-
-    turn = turns.next() else break
-    beginning = @take_turn(start, turn, edit turns, edit menus, edit rng)
+    search.enter_turns_off(Frozen.of(routes[routes.size - 1].links), beginning.size, edit rng)
+    beginning = search.draw_beginning(edit rng) else break
   }
 
   routes
@@ -82,24 +83,14 @@ fn Routing.draw_distinct(self, start: Size, count: Int, edit rng: Rng) -> List<R
 
 // Enters each way to turn off the path after its first `shared` links. The turns before that were
 // entered for an earlier route.
-fn Routing.enter_turns(
-  self,
-  start: Size,
-  path: Frozen<List<Int>>,
-  shared: Size,
-  edit turns: Race<Turn>,
-  edit menus: Menus,
-  edit rng: Rng,
-) {
-  proved require @serves(start) and @suits_a_squad(start, path) and shared <= path.size < max_count
-  proved require @are_turns(start, turns.entries()) and @are_menus(menus)
+fn Search.enter_turns_off(edit self, path: Frozen<List<Int>>, shared: Size, edit rng: Rng) {
+  proved require @routing.suits_a_squad(@start, path) and shared <= path.size < max_count
   claim terminates
   claim never panics
-  claim @are_turns(start, turns.entries()) and @are_menus(menus)
   claim every other: List<Int> {
-    if @suits_a_squad(start, other) {
-      times_covered(turns.entries(), other) + Int(other == path.value)
-        == times_covered((old turns).entries(), other) + Int(agree(other, path, shared))
+    if @routing.suits_a_squad(@start, other) {
+      @times_covered(other) + Int(other == path.value)
+        == (old self).times_covered(other) + Int(agree(other, path, shared))
     }
   }
 
@@ -107,123 +98,101 @@ fn Routing.enter_turns(
   for at, taken in path {
     invariant 0 <= detour <= at * max_cost
     invariant every other: List<Int> {
-      if @suits_a_squad(start, other) {
-        times_covered(turns.entries(), other) + Int(agree(other, path, max(at, shared)))
-          == times_covered((old turns).entries(), other) + Int(agree(other, path, shared))
+      if @routing.suits_a_squad(@start, other) {
+        @times_covered(other) + Int(agree(other, path, max(at, shared)))
+          == (old self).times_covered(other) + Int(agree(other, path, shared))
       }
     }
 
     if at >= shared {
-      below = Turn { path, at, low: 0, high: taken }
-      above = Turn { path, at, low: taken + 1, high: @links.size }
+      whole = Turn { path, detour, at: u32(at), low: 0, high: u32(@routing.links.size) }
+      below = Turn { ..whole, high: u32(taken) }
+      above = Turn { ..whole, low: u32(taken + 1) }
       prove every other: List<Int> {
-        if @suits_a_squad(start, other) {
+        if @routing.suits_a_squad(@start, other) {
           Int(below.covers(other)) + Int(above.covers(other)) + Int(agree(other, path, at + 1))
             == Int(agree(other, path, at))
         }
       } by {
-        @routes_part_at_a_fork(start, path, other, at)
+        @routing.routes_part_at_a_fork(@start, path, other, at)
       }
 
-      @enter_turn(start, below, detour, edit turns, edit menus, edit rng)
-      @enter_turn(start, above, detour, edit turns, edit menus, edit rng)
+      @enter(below, edit rng)
+      @enter(above, edit rng)
     }
 
-    detour += detour_of(@links[taken], @distances)
+    detour += detour_of(@routing.links[taken], @routing.distances)
   }
 
   prove every other: List<Int> {
-    if @suits_a_squad(start, other) { agree(other, path, path.size) == (other == path.value) }
+    if @routing.suits_a_squad(@start, other) {
+      agree(other, path, path.size) == (other == path.value)
+    }
   } by {
-    @routes_end_at_the_goal(start, path, other)
+    @routing.routes_end_at_the_goal(@start, path, other)
   }
 }
 
-// Enters the turn, unless it has no routes. The detour is that of the links before it.
-fn Routing.enter_turn(
-  self,
-  start: Size,
-  take turn: Turn,
-  detour: Int,
-  edit turns: Race<Turn>,
-  edit menus: Menus,
-  edit rng: Rng,
-) {
-  proved require @serves(start) and @is_on_a_route(start, turn)
-  proved require 0 <= detour <= (max_count - 1) * max_cost
-  proved require @are_turns(start, turns.entries()) and @are_menus(menus)
+// Enters the turn, unless it has no routes. This runs twice for each link of a route.
+inline fn Search.enter(edit self, take turn: Turn, edit rng: Rng) {
+  proved require @routing.is_on_a_route(@start, turn)
   claim terminates
   claim never panics
-  claim @are_turns(start, turns.entries()) and @are_menus(menus)
   claim every other: List<Int> {
-    if @suits_a_squad(start, other) {
-      times_covered(turns.entries(), other)
-        == times_covered((old turns).entries(), other) + Int((old turn).covers(other))
+    if @routing.suits_a_squad(@start, other) {
+      @times_covered(other) == (old self).times_covered(other) + Int((old turn).covers(other))
     }
   }
 
+  node = @routing.node_of(turn)
   prove every other: List<Int> {
-    if @suits_a_squad(start, other) and turn.covers(other) {
-      @has_open_link(@node_of(turn), turn.low, turn.high)
+    if @routing.suits_a_squad(@start, other) and turn.covers(other) {
+      @routing.has_open_link(node, turn.low, turn.high)
     }
   } by {
-    @routes_part_at_a_fork(start, turn.path, other, turn.at)
+    @routing.routes_part_at_a_fork(@start, turn.path, other, turn.at)
   }
 
-  weight = @weight_between(@node_of(turn), turn.low, turn.high, edit menus) else return
-  turns.enter(turn, Amount { ..weight, cost: detour + weight.cost }, edit rng)
+  onward = @routing.weight_between(node, turn.low, turn.high, edit @menus) else return
+  weight = Amount { ..onward, cost: turn.detour + onward.cost }
+  @turns.enter(turn, weight, edit rng)
 }
 
-// Draws one of a turn's links, by halving their range, and enters the halves that lose. Returns the
-// path as far as that link.
-fn Routing.take_turn(
-  self,
-  start: Size,
-  turn: Turn,
-  edit turns: Race<Turn>,
-  edit menus: Menus,
-  edit rng: Rng,
-) -> List<Int> {
-  proved require @serves(start) and @can_turn(start, turn)
-  proved require @are_turns(start, turns.entries()) and @are_menus(menus)
+// Draws a turn, and then one of its links, by halving their range and entering the halves that
+// lose. Returns the path as far as that link, or none if no route is left.
+fn Search.draw_beginning(edit self, edit rng: Rng) -> List<Int>? {
   claim terminates
   claim never panics
-  claim @are_turns(start, turns.entries())
-    and @are_menus(menus)
-    and @suits_a_squad_so_far(start, result)
+  claim if result is some(path) { @routing.suits_a_squad_so_far(@start, path) }
   claim every other: List<Int> {
-    if @suits_a_squad(start, other) {
-      times_covered(turns.entries(), other) + Int(agree(other, result, result.size))
-        == times_covered((old turns).entries(), other) + Int(turn.covers(other))
+    if @routing.suits_a_squad(@start, other) {
+      (old self).times_covered(other)
+        == if result is some(path) {
+          @times_covered(other) + Int(agree(other, path, path.size))
+        } else {
+          0
+        }
     }
   }
 
-  var detour = 0
-  for at, number in turn.path[..turn.at] {
-    invariant 0 <= detour <= at * max_cost
-
-    detour += detour_of(@links[number], @distances)
-  }
-
-  var kept = turn
-  while kept.high - kept.low > 1 {
-    invariant kept.path == turn.path and kept.at == turn.at and @can_turn(start, kept)
+  var turn = try @turns.next()
+  while turn.high - turn.low > 1 {
+    invariant @routing.can_turn(@start, turn)
     invariant every other: List<Int> {
-      if @suits_a_squad(start, other) {
-        times_covered(turns.entries(), other) + Int(kept.covers(other))
-          == times_covered((old turns).entries(), other) + Int(turn.covers(other))
+      if @routing.suits_a_squad(@start, other) {
+        @times_covered(other) + Int(turn.covers(other)) == (old self).times_covered(other)
       }
     }
 
-    decreases kept.high - kept.low
+    decreases turn.high - turn.low
 
-    (winner, loser) = @draw_half(kept, edit menus, edit rng)
-    @enter_turn(start, loser, detour, edit turns, edit menus, edit rng)
-    kept = winner
+    (winner, loser) = @routing.draw_half(turn, edit @menus, edit rng)
+    @enter(loser, edit rng)
+    turn = winner
   }
 
-  proof @open_link_goes_on(start, turn.path, turn.at, kept.low)
-  turn.path[..turn.at] + [kept.low]
+  proof @routing.open_link_goes_on(@start, turn.path, turn.at, turn.low)
+  turn.path[..turn.at] + [turn.low]
 }
 
 // Returns the turn's two halves, with the one that's drawn by their weights first.
@@ -232,7 +201,7 @@ fn Routing.draw_half(self, turn: Turn, edit menus: Menus, edit rng: Rng) -> (Tur
   proved require turn.high - turn.low > 1 and @has_open_link(@node_of(turn), turn.low, turn.high)
   proved require @are_menus(menus)
 
-  middle = (turn.low + turn.high) / 2
+  middle = turn.low + (turn.high - turn.low) / 2
   lower = Turn { ..turn, high: middle }
   upper = Turn { ..turn, low: middle }
   below = @weight_between(@node_of(turn), turn.low, middle, edit menus) else return (upper, lower)

@@ -6,23 +6,23 @@ spec fn Turn.covers(self, path: [Int]) -> Bool {
   agree(path, @path, @at) and @at < path.size and @low <= path[@at] < @high
 }
 
-spec fn times_covered(turns: [Turn], path: [Int]) -> Int { turns.count(turn => turn.covers(path)) }
+spec fn Search.times_covered(self, path: [Int]) -> Int {
+  @turns.entries().count(turn => turn.covers(path))
+}
 
 spec fn times_listed(routes: [Route], path: [Int]) -> Int {
   routes.count(route => route.links == path)
 }
 
 spec fn Routing.is_on_a_route(self, start: Size, turn: Turn) -> Bool {
-  turn.at < turn.path.size < max_count and @suits_a_squad(start, turn.path)
+  turn.at < turn.path.size < max_count
+    and @suits_a_squad(start, turn.path)
+    and 0 <= turn.detour <= turn.at * max_cost
 }
 
 spec fn Routing.can_turn(self, start: Size, turn: Turn) -> Bool {
   @is_on_a_route(start, turn)
     and @has_open_link(@links[turn.path[turn.at]].from, turn.low, turn.high)
-}
-
-spec fn Routing.are_turns(self, start: Size, turns: [Turn]) -> Bool {
-  every turn in turns { @can_turn(start, turn) }
 }
 
 proof fn Routing.open_link_goes_on(self, start: Size, path: [Int], at: Int, number: Int) {
