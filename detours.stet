@@ -8,11 +8,14 @@ part src/lemmas/goals, src/lemmas/loads, src/lemmas/turns
 
 import random { Rng }
 import ./src/amount { Amount }
+import ./src/distance { distance_of, distance_or_zero }
+import ./src/eligible { detour_of, is_way_on, leads_closer }
 import ./src/fork { Fork }
 import ./src/menu { Menu }
 import ./src/network {
   Distance, are_least_costs, distances_to, is_cheapest_way_on, max_cost, max_count,
 }
+import ./src/node_order { is_nearest_first, nodes_on_the_way }
 import ./src/paths {
   agree, cost_of, distance_has_a_path, distance_is_least_cost, ends_nearer, has_path_of_cost,
   is_least_cost, leads, no_path_is_a_shortcut,
@@ -23,9 +26,8 @@ import ./src/rows {
   is_gathered, numbers_by_goal, one_goals_rows_are_good, starting_at, travelers_in,
 }
 import ./src/weights {
-  detour_of, distance_of, is_in_range, is_nearest_first, is_way_on, keeps_every_way_on,
-  leads_closer, log_weight_of, longer_detour_weighs_no_more, nodes_on_the_way, rank,
-  takes_no_detour, weigh,
+  is_in_range, keeps_every_way_on, log_weight_of, longer_detour_weighs_no_more, takes_no_detour,
+  weigh,
 }
 
 pub type Link = network.Link

@@ -183,7 +183,7 @@ spec fn Routing.only_changed_ahead_of(self, node: Int, before: [Int], after: [In
   before.size == after.size and every other, count in after {
     other == node
       or count == before[other]
-      or (rank(@distances, other) < rank(@distances, node)
+      or (distance_or_zero(@distances, other) < distance_or_zero(@distances, node)
         and (other == @goal or @order.has(other)))
   }
 }

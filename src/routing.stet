@@ -101,10 +101,11 @@ fn Routing.draw_rest(self, start: Size, take path: List<Int>, edit rng: Rng) -> 
     }
 
     invariant if @tolerance == 0.0 and @has_no_detour(old path) {
-      cost_of(@links, path) + rank(@distances, node) == rank(@distances, start)
+      cost_of(@links, path) + distance_or_zero(@distances, node)
+        == distance_or_zero(@distances, start)
     }
 
-    decreases @distances[node] else 0
+    decreases distance_or_zero(@distances, node)
 
     number = @forks[node].pick(edit rng).link
     path.push(number)
@@ -166,7 +167,7 @@ fn Routing.describe(self, start: Size, take path: List<Int>) -> Route {
 
     // Each node is nearer to the goal than all those before it, so it can't be one of them.
     invariant every i in 0..at {
-      (@distances[nodes[i]] else 0) > (@distances[nodes[at]] else 0)
+      distance_or_zero(@distances, nodes[i]) > distance_or_zero(@distances, nodes[at])
     }
 
     invariant 0 <= cost <= at * max_cost
@@ -191,10 +192,10 @@ fn Routing.log_probability_at(self, start: Size, cost: Int) -> F64 {
 }
 
 proof fn Routing.dearer_is_no_likelier(self, start: Size, cheap: Int, dear: Int) {
-  require @serves(start), rank(@distances, start) <= cheap <= dear <= Int.max_value()
+  require @serves(start), distance_or_zero(@distances, start) <= cheap <= dear <= Int.max_value()
   claim @log_probability_at(start, dear) <= @log_probability_at(start, cheap) <= 0.0
 
-  least = rank(@distances, start)
+  least = distance_or_zero(@distances, start)
   longer_detour_weighs_no_more(cheap - least, dear - least, @tolerance)
 }
 
@@ -204,7 +205,8 @@ proof fn Routing.beginning_is_a_path(self, start: Size, path: [Int]) {
   spec end = @node_after(start, path, path.size)
   claim @serves(end) and leads(@links, path, start, end)
 
-  spec detour = cost_of(@links, path) + rank(@distances, end) - rank(@distances, start)
+  spec detour =
+    cost_of(@links, path) + distance_or_zero(@distances, end) - distance_or_zero(@distances, start)
   claim detour >= 0
   claim (detour == 0) == @has_no_detour(path)
 

@@ -5,21 +5,10 @@
 
 part lemmas/limits
 
+import ./eligible { detour_of, is_way_on, leads_closer, ways_on_from_each_node }
 import ./fork { Exit, Fork, heaviest_of, max_log_weight }
 import ./logarithms { max_log_total }
 import ./network { Distance, Link, are_least_costs, is_cheapest_way_on, is_no_shortcut, max_count }
-
-// This is the rule for which links a route may use.
-pub fn leads_closer(link: Link, distances: [Distance?]) -> Bool {
-  claim result
-    == (reaches_goal(distances, link.from)
-      and reaches_goal(distances, link.to)
-      and rank(distances, link.to) < rank(distances, link.from))
-
-  distances.get(link.from) is some(some(here))
-    and distances.get(link.to) is some(some(there))
-    and there < here
-}
 
 pub fn log_weight_of(detour: Int, tolerance: F64) -> F64 {
   claim if detour == 0 { result == 0.0 }
@@ -37,58 +26,6 @@ pub proof fn longer_detour_weighs_no_more(short: Int, long: Int, tolerance: F64)
   claim log_weight_of(long, tolerance) <= log_weight_of(short, tolerance)
 
   if short > 0 and tolerance > 0.0 { dividing_keeps_order(-F64(long), -F64(short), tolerance) }
-}
-
-// Whether a route from the start might have to choose a link at this node. If no start is given, a
-// route may begin anywhere.
-pub fn is_on_the_way(distances: [Distance?], start: Size?, goal: Size, node: Size) -> Bool {
-  require node < distances.size
-
-  rest = distances[node] else return false
-  if node == goal { return false }
-  first = start else return true
-  node == first or (distances.get(first) is some(some(whole)) and rest < whole)
-}
-
-// Those nodes, nearest to the goal first.
-pub fn nodes_on_the_way(distances: [Distance?], start: Size?, goal: Size) -> List<Size> {
-  claim never panics
-  claim every node in result {
-    node < distances.size and is_on_the_way(distances, start, goal, node)
-  }
-
-  claim every node in 0..distances.size {
-    if is_on_the_way(distances, start, goal, node) { result.has(node) }
-  }
-
-  claim result.size <= distances.size
-  claim is_nearest_first(distances, result) and result.all_distinct(node => node)
-
-  var nodes = List<Size>()
-  for node in 0..distances.size {
-    if is_on_the_way(distances, start, goal, node) { nodes.push(node) }
-  }
-
-  prove every node in nodes { node < distances.size and distances[node] is not none }
-  nodes.sort_by_int(node => distance_of(distances, node))
-  nodes
-}
-
-pub spec fn is_nearest_first(distances: [Distance?], nodes: [Size]) -> Bool {
-  every later in 0..nodes.size {
-    every earlier in 0..later {
-      rank(distances, nodes[earlier]) <= rank(distances, nodes[later])
-    }
-  }
-}
-
-spec fn reaches_goal(distances: [Distance?], node: Int) -> Bool {
-  0 <= node < distances.size and distances[node] is not none
-}
-
-// A node's distance from the goal, as a plain number that claims can compare.
-pub spec fn rank(distances: [Distance?], node: Int) -> Int {
-  if distances.get(node) is some(some(distance)) { distance } else { 0 }
 }
 
 // Returns a fork for each node. One that isn't in `order` has no branches.
@@ -250,22 +187,6 @@ pub spec fn is_in_range(fork: Fork) -> Bool {
     and fork.log_weight_in(0.0) >= 0.0
 }
 
-// What taking this link adds to the least that a route can cost.
-pub fn detour_of(link: Link, distances: [Distance?]) -> Int {
-  proved require link.is_valid(distances.size)
-    and is_no_shortcut(link, distances)
-    and leads_closer(link, distances)
-  claim never panics
-  claim result >= 0 and (result == 0) == is_cheapest_way_on(link, distances)
-
-  link.cost + distance_of(distances, link.to) - distance_of(distances, link.from)
-}
-
-// The link with this number leaves the node, and leads closer to the goal.
-pub spec fn is_way_on(links: [Link], distances: [Distance?], node: Int, number: Int) -> Bool {
-  0 <= number < links.size and links[number].from == node and leads_closer(links[number], distances)
-}
-
 // The fork has a branch for each way on from the node. Its branches are in the order of their
 // links, so none of them is counted twice.
 pub spec fn keeps_every_way_on(
@@ -289,33 +210,4 @@ pub spec fn takes_no_detour(links: [Link], distances: [Distance?], fork: Fork) -
       branch.link < links.size and is_cheapest_way_on(links[branch.link], distances)
     }
   }
-}
-
-fn ways_on_from_each_node(links: [Link], distances: [Distance?]) -> List<List<Size>> {
-  claim result.size == distances.size
-  claim every node, numbers in result {
-    every number in numbers { is_way_on(links, distances, node, number) }
-  }
-
-  claim every number, link in links {
-    if leads_closer(link, distances) { result[link.from].has(number) }
-  }
-
-  claim every numbers in result { numbers.size <= links.size }
-  claim every numbers in result {
-    every later in 0..numbers.size {
-      every earlier in 0..later { numbers[earlier] < numbers[later] }
-    }
-  }
-
-  var ways_on = List.filled(distances.size, List<Size>())
-  for number, link in links {
-    if leads_closer(link, distances) { ways_on[link.from].push(number) }
-  }
-
-  ways_on
-}
-
-pub fn distance_of(distances: [Distance?], node: Int) -> Distance {
-  distances[node] else panic("only nodes that can reach the goal are weighed")
 }
