@@ -10,7 +10,7 @@ import random { Rng }
 import ./src/amount { Amount }
 import ./src/distance { distance_of, distance_or_zero }
 import ./src/eligible { detour_of, is_way_on, leads_closer }
-import ./src/fork { Fork }
+import ./src/fork { Fork, base_log_unit }
 import ./src/menu { Menu }
 import ./src/network {
   Distance, are_least_costs, distances_to, is_cheapest_way_on, max_cost, max_count,
@@ -26,8 +26,8 @@ import ./src/rows {
   is_gathered, numbers_by_goal, one_goals_rows_are_good, starting_at, travelers_in,
 }
 import ./src/weights {
-  is_in_range, keeps_every_way_on, log_weight_of, longer_detour_weighs_no_more, takes_no_detour,
-  weigh,
+  is_in_range, keeps_every_way_on, log_weight_of_detour, longer_detour_weighs_no_more,
+  takes_no_detour, weigh,
 }
 
 pub type Link = network.Link

@@ -4,7 +4,7 @@
 // would be lost to rounding. So the cost is kept apart, as a whole number, and only the difference
 // of two costs is ever divided by the tolerance.
 
-import ./weights { log_weight_of }
+import ./weights { log_weight_of_detour }
 
 // Any route's cost is in this range, and any difference of two such costs fits in an Int.
 pub type Cost = Int where -(1 << 62) < it < 1 << 62
@@ -28,5 +28,5 @@ pub fn Amount.log_over(self, other: Amount, tolerance: F64) -> F64 {
 
 // The factor that the same amount would have with a lower cost.
 fn Amount.log_factor_at(self, cost: Cost, tolerance: F64) -> F64 {
-  @log_factor + log_weight_of(@cost - cost, tolerance)
+  @log_factor + log_weight_of_detour(@cost - cost, tolerance)
 }

@@ -11,7 +11,7 @@
 part lemmas/tickets
 
 import random { Rng }
-import ./logarithms { log_of_total, max_log_total, max_total, weight_of }
+import ./logarithms { log_of_total, max_log_total, max_total, weight_from_log }
 import ./network { max_count }
 
 // A fork has about this many tickets, which leaves room in an Int for rounding.
@@ -19,6 +19,9 @@ const tickets_for_certainty = F64(1 << 62)
 
 // No network comes near this. It only tells the proofs that nothing overflows.
 pub const max_log_weight = 1e12
+
+// The unit that all the forks share, in which a cheapest route weighs 1.
+pub const base_log_unit = 0.0
 
 // A link out of the node, and the total weight of the routes that go on by it.
 pub data Exit { link: Size, log_weight: F64 }
@@ -47,7 +50,7 @@ spec fn tickets_start(branches: [Branch], at: Int) -> Int {
 pub fn Fork.end() -> Fork {
   claim result.is_end()
 
-  Fork { branches: [], log_unit: 0.0, log_weight: 0.0 }
+  Fork { branches: [], log_unit: base_log_unit, log_weight: 0.0 }
 }
 
 pub fn Fork.is_end(self) -> Bool { @branches.is_empty() }
@@ -92,7 +95,7 @@ pub fn Fork.new(exits: [Exit], log_unit: F64) -> Fork {
 
   // Dividing by the heaviest leaves weights from 0 to 1, whose total is at least 1.
   heaviest = heaviest_of(exits)
-  weights = exits.map(exit => weight_of(exit.log_weight - heaviest))
+  weights = exits.map(exit => weight_from_log(exit.log_weight - heaviest))
   total = total_of(weights)
   prove any i in 0..exits.size { weights[i] == 1.0 }
   prove every i, exit in exits {
@@ -224,6 +227,9 @@ pub fn Fork.split(self, travelers: Int, edit rng: Rng) -> List<Int> {
 // draw of its own. This is the pivotal method. However the branches are grouped further on, it
 // never varies more than separate draws would (Chauvet, 2017). One draw for all the branches could
 // round up all those that lead the same way.
+//
+// `happens` makes each draw. It's a parameter so that the tests can go through every outcome, with
+// its exact chance, which they couldn't with a generator.
 fn Fork.split_by(self, travelers: Int, happens: fn(Odds) -> Bool) -> List<Int> {
   require not @is_end(), travelers >= 0
   claim never panics
@@ -270,9 +276,9 @@ fn Fork.split_by(self, travelers: Int, happens: fn(Odds) -> Bool) -> List<Int> {
 
 // The share is less than one traveler from the branch's exact share, going by its tickets.
 spec fn Fork.is_fair_share(self, at: Int, share: Int, travelers: Int) -> Bool {
-  held = tickets_start(@branches, at + 1) - tickets_start(@branches, at)
-  all = tickets_start(@branches, @branches.size)
-  -all < share * all - travelers * held < all
+  tickets = tickets_start(@branches, at + 1) - tickets_start(@branches, at)
+  whole = tickets_start(@branches, @branches.size)
+  -whole < share * whole - travelers * tickets < whole
 }
 
 fn Fork.holder_of(self, ticket: Int) -> Branch {

@@ -8,7 +8,7 @@
 pub const max_total = 2e9
 pub const max_log_total = 22.0
 
-pub fn weight_of(log_weight: F64) -> F64 {
+pub fn weight_from_log(log_weight: F64) -> F64 {
   proved require log_weight <= 0.0
   claim 0.0 <= result <= 1.0
   claim if log_weight == 0.0 { result == 1.0 }

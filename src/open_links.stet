@@ -57,7 +57,7 @@ fn Routing.weight_by(self, number: Size) -> Amount? {
   link = @links[number]
   detour = detour_of(link, @distances)
   if detour > 0 and @tolerance == 0.0 { return none }
-  Amount { cost: detour, log_factor: @forks[link.to].log_weight_in(0.0) }
+  Amount { cost: detour, log_factor: @forks[link.to].log_weight_in(base_log_unit) }
 }
 
 // Of the links that lead closer, a squad may take this one.

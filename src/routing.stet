@@ -187,8 +187,8 @@ fn Routing.describe(self, start: Size, take path: List<Int>) -> Route {
 // This is worked out from the cost, and not from the chance of each step, so that routes of equal
 // cost don't differ even by rounding.
 fn Routing.log_probability_at(self, start: Size, cost: Int) -> F64 {
-  log_weight_of(cost - distance_of(@distances, start), @tolerance)
-    - @forks[start].log_weight_in(0.0)
+  log_weight_of_detour(cost - distance_of(@distances, start), @tolerance)
+    - @forks[start].log_weight_in(base_log_unit)
 }
 
 proof fn Routing.dearer_is_no_likelier(self, start: Size, cheap: Int, dear: Int) {

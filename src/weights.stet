@@ -6,11 +6,11 @@
 part lemmas/limits
 
 import ./eligible { detour_of, is_way_on, leads_closer, ways_on_from_each_node }
-import ./fork { Exit, Fork, heaviest_of, max_log_weight }
+import ./fork { Exit, Fork, base_log_unit, heaviest_of, max_log_weight }
 import ./logarithms { max_log_total }
 import ./network { Distance, Link, are_least_costs, is_cheapest_way_on, is_no_shortcut, max_count }
 
-pub fn log_weight_of(detour: Int, tolerance: F64) -> F64 {
+pub fn log_weight_of_detour(detour: Int, tolerance: F64) -> F64 {
   claim if detour == 0 { result == 0.0 }
   claim if detour > 0 and tolerance == 0.0 { result == -F64.infinity() }
   claim if detour > 0 and tolerance > 0.0 { result == -F64(detour) / tolerance }
@@ -23,7 +23,7 @@ pub fn log_weight_of(detour: Int, tolerance: F64) -> F64 {
 
 pub proof fn longer_detour_weighs_no_more(short: Int, long: Int, tolerance: F64) {
   require 0 <= short <= long <= Int.max_value(), tolerance >= 0.0
-  claim log_weight_of(long, tolerance) <= log_weight_of(short, tolerance)
+  claim log_weight_of_detour(long, tolerance) <= log_weight_of_detour(short, tolerance)
 
   if short > 0 and tolerance > 0.0 { dividing_keeps_order(-F64(long), -F64(short), tolerance) }
 }
@@ -95,14 +95,14 @@ fn fork_among(
   claim any fork in forks { result.log_unit <= fork.log_unit + max_unit_step }
 
   // A first, rough weighing finds a unit that's near the heaviest exit.
-  rough = exits_among(numbers, links, distances, forks, tolerance, log_unit: 0.0)
+  rough = exits_among(numbers, links, distances, forks, tolerance, base_log_unit)
   prove every i, exit in rough {
     exit.log_weight <= forks[links[numbers[i]].to].log_unit + max_unit_step
       and exit.log_weight <= max_log_weight
       and if is_cheapest_way_on(links[numbers[i]], distances) { exit.log_weight >= 0.0 }
   } by {
     rough_weight_is_in_range(
-      log_weight_of(detour_of(links[numbers[i]], distances), tolerance),
+      log_weight_of_detour(detour_of(links[numbers[i]], distances), tolerance),
       forks[links[numbers[i]].to],
     )
   }
@@ -119,7 +119,7 @@ fn fork_among(
     exit.log_weight <= 1.5 and if rough[i].log_weight == heaviest { exit.log_weight >= -0.5 }
   } by {
     weight_is_near_its_unit(
-      log_weight_of(detour_of(links[numbers[i]], distances), tolerance),
+      log_weight_of_detour(detour_of(links[numbers[i]], distances), tolerance),
       forks[links[numbers[i]].to],
       log_unit,
     )
@@ -138,7 +138,7 @@ fn fork_among(
   } by {
     // Without this step, the search is long enough that it might fail in a user's program.
     cheapest_weighs_at_least_one(
-      log_weight_of(detour_of(links[numbers[i]], distances), tolerance),
+      log_weight_of_detour(detour_of(links[numbers[i]], distances), tolerance),
       forks[links[numbers[i]].to],
       log_unit,
     )
@@ -175,7 +175,10 @@ fn exits_among(
   numbers.map(number => {
     link = links[number]
     onward = forks[link.to].log_weight_in(log_unit)
-    Exit { link: number, log_weight: log_weight_of(detour_of(link, distances), tolerance) + onward }
+    Exit {
+      link: number,
+      log_weight: log_weight_of_detour(detour_of(link, distances), tolerance) + onward,
+    }
   })
 }
 
@@ -184,7 +187,7 @@ fn exits_among(
 pub spec fn is_in_range(fork: Fork) -> Bool {
   -1.0 <= fork.log_weight <= max_log_total + 2.0
     and fork.log_unit >= 0.0
-    and fork.log_weight_in(0.0) >= 0.0
+    and fork.log_weight_in(base_log_unit) >= 0.0
 }
 
 // The fork has a branch for each way on from the node. Its branches are in the order of their

@@ -22,16 +22,16 @@ proof fn limit_leaves_room(steps: Int) {
 // In these three, `step` is the log weight of a link, and `next` is the fork that it leads to.
 proof fn rough_weight_is_in_range(step: F64, next: Fork) {
   require step <= 0.0, is_in_range(next), next.log_unit <= max_log_unit
-  claim step + next.log_weight_in(0.0) <= next.log_unit + max_unit_step <= max_log_weight
+  claim step + next.log_weight_in(base_log_unit) <= next.log_unit + max_unit_step <= max_log_weight
 
-  prove step + next.log_weight_in(0.0) <= next.log_weight_in(0.0)
+  prove step + next.log_weight_in(base_log_unit) <= next.log_weight_in(base_log_unit)
 }
 
 proof fn weight_is_near_its_unit(step: F64, next: Fork, log_unit: F64) {
   require step <= 0.0, is_in_range(next), next.log_unit <= max_log_unit
   require 0.0 <= log_unit <= max_log_weight
 
-  spec rough = step + next.log_weight_in(0.0)
+  spec rough = step + next.log_weight_in(base_log_unit)
   claim if rough <= log_unit + 1.0 { step + next.log_weight_in(log_unit) <= 1.5 } by {
     cases step < -1e13
   }
