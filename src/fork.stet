@@ -8,7 +8,7 @@
 // Choices are made by a lottery with whole tickets, which the branches hold in proportion to their
 // chances. Every ticket belongs to a branch, so rounding can't leave a traveler with nowhere to go.
 
-part lemmas/tickets
+part lemmas/tickets, lemmas/totals
 
 import random { Rng }
 import ./logarithms { log_of_total, max_log_total, max_total, weight_from_log }
@@ -95,58 +95,12 @@ pub fn Fork.new(exits: [Exit], log_unit: F64) -> Fork {
 
   // Dividing by the heaviest leaves weights from 0 to 1, whose total is at least 1.
   heaviest = heaviest_of(exits)
-  weights = exits.map(exit => weight_from_log(exit.log_weight - heaviest))
+  weights = weights_relative_to(heaviest, exits)
   total = total_of(weights)
-  prove any i in 0..exits.size { weights[i] == 1.0 }
-  prove every i, exit in exits {
-    if exit.log_weight == -F64.infinity() { weights[i] == 0.0 }
-  } by {
-    nothing_stays_nothing(exit.log_weight, heaviest)  // This keeps the search short.
-  }
-
-  prove 1.0 <= total <= max_total
-
-  var branches = List<Branch>(), tickets_end = 0
-  branches.reserve(exits.size)
-  for i, exit in exits {
-    invariant branches.size == i and tickets_end == tickets_start(branches, i)
-    invariant every done in 0..i {
-      if weights[done] == 1.0 { tickets_end > 0 }
-    }
-
-    invariant every done in 0..i {
-      if weights[done] == 0.0 { branches[done].tickets_end == tickets_start(branches, done) }
-    }
-
-    invariant every done, branch in branches {
-      is_due(branch.tickets_end - tickets_start(branches, done), branch.chance)
-    }
-
-    // The tickets stay within rounding of the chances so far, so they can't overflow.
-    invariant tickets_end >= 0
-    invariant F64(tickets_end) / tickets_for_certainty
-      <= sum_up_to(weights, i) / total + F64(i) * 1e-12
-
-    proof sum_grows(weights, i, weights.size)
-    proof sum_grows(weights, i + 1, weights.size)
-    proof heaviest_has_a_chance(weights[i], total)  // This keeps the search short.
-    chance = weights[i] / total
-    tickets = tickets_for(chance)
-    proof stays_within_rounding(tickets_end, tickets, sum_up_to(weights, i), weights[i], total, i)
-    tickets_end += tickets
-    branches.push(Branch { link: exit.link, chance, tickets_end })
-  }
-
+  branches = deal_tickets(exits, weights, total)
   log_total = log_of_total(total)
 
-  // This keeps the search for the last two claims short.
-  prove every exit in exits {
-    exit.log_weight <= heaviest + log_total
-      and if exit.log_weight == heaviest { heaviest + log_total <= exit.log_weight + max_log_total }
-  } by {
-    total_is_near_the_heaviest(exit.log_weight, heaviest, log_total)
-  }
-
+  proof total_is_near_the_heaviest(exits, heaviest, log_total)  // This keeps the search short.
   Fork { branches, log_unit, log_weight: heaviest + log_total }
 }
 
@@ -170,6 +124,23 @@ pub fn heaviest_of(exits: [Exit]) -> F64 {
   heaviest
 }
 
+fn weights_relative_to(heaviest: F64, exits: [Exit]) -> List<F64> {
+  proved require -max_log_weight <= heaviest <= max_log_weight
+  proved require every exit in exits { exit.log_weight <= heaviest }
+  claim result.size == exits.size and every weight in result { 0.0 <= weight <= 1.0 }
+  claim every i, exit in exits {
+    if exit.log_weight == heaviest { result[i] == 1.0 }
+  }
+
+  claim every i, exit in exits {
+    if exit.log_weight == -F64.infinity() { result[i] == 0.0 }
+  } by {
+    nothing_stays_nothing(exit.log_weight, heaviest)  // This keeps the search short.
+  }
+
+  exits.map(exit => weight_from_log(exit.log_weight - heaviest))
+}
+
 // This is a plain loop because the prover can follow its rounding, which it can't for `math.sum`.
 fn total_of(weights: [F64]) -> F64 {
   proved require weights.size <= max_count and every weight in weights { 0.0 <= weight <= 1.0 }
@@ -185,6 +156,28 @@ fn total_of(weights: [F64]) -> F64 {
   }
 
   total
+}
+
+// Makes a branch for each exit, whose chance is its weight's share of the total.
+fn deal_tickets(exits: [Exit], weights: [F64], total: F64) -> List<Branch> {
+  proved require weights.size == exits.size and is_total_of(weights, total)
+  claim never panics
+  claim result.size == exits.size and are_dealt(result, exits, weights)
+
+  var branches = List<Branch>(), tickets_end = 0
+  branches.reserve(exits.size)
+  for i, exit in exits {
+    invariant branches.size == i and are_dealt(branches, exits, weights)
+    invariant tickets_end == tickets_start(branches, i)
+      and keeps_pace(tickets_end, weights, i, total)
+
+    proof next_tickets_keep_pace(tickets_end, weights, i, total)
+    chance = weights[i] / total
+    tickets_end += tickets_for(chance)
+    branches.push(Branch { link: exit.link, chance, tickets_end })
+  }
+
+  branches
 }
 
 fn tickets_for(chance: F64) -> Int {
