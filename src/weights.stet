@@ -62,123 +62,54 @@ pub fn weigh(links: [Link], distances: [Distance?], order: [Size], tolerance: F6
     invariant every fork in forks { is_in_range(fork) and fork.log_unit <= log_unit_limit(at) }
 
     proof limit_leaves_room(at)
-    forks[node] = fork_among(ways_on[node], links, distances, forks, tolerance)
+    forks[node] = fork_among(Ways { numbers: ways_on[node], links, distances, forks, tolerance })
   }
 
   forks
 }
 
+// The numbers of the links that lead on from one node, and what it takes to weigh them.
+type Ways { numbers: [Size], links: [Link], distances: [Distance?], forks: [Fork], tolerance: F64 }
+  claim @numbers.size <= max_count and @forks.size == @distances.size and @tolerance >= 0.0
+  claim every link in @links {
+    link.is_valid(@distances.size) and is_no_shortcut(link, @distances)
+  }
+  claim every number in @numbers {
+    number < @links.size and leads_closer(@links[number], @distances)
+  }
+
+  claim any number in @numbers { is_cheapest_way_on(@links[number], @distances) }
+  claim every fork in @forks { is_in_range(fork) and fork.log_unit <= max_log_unit }
+
 // The choice among these links, given the forks that they lead to.
-fn fork_among(
-  numbers: [Size],
-  links: [Link],
-  distances: [Distance?],
-  forks: [Fork],
-  tolerance: F64,
-) -> Fork {
-  proved require numbers.size <= max_count and forks.size == distances.size and tolerance >= 0.0
-  proved require every link in links {
-    link.is_valid(distances.size) and is_no_shortcut(link, distances)
-  }
-
-  proved require every number in numbers {
-    number < links.size and leads_closer(links[number], distances)
-  }
-
-  proved require any number in numbers { is_cheapest_way_on(links[number], distances) }
-  proved require every fork in forks { is_in_range(fork) and fork.log_unit <= max_log_unit }
+fn fork_among(ways: Ways) -> Fork {
   claim never panics
-  claim result.branches.size == numbers.size
-  claim every i, branch in result.branches { branch.link == numbers[i] }
-  claim if tolerance == 0.0 { takes_no_detour(links, distances, result) }
+  claim result.branches.size == ways.numbers.size
+  claim every i, branch in result.branches { branch.link == ways.numbers[i] }
+  claim if ways.tolerance == 0.0 { takes_no_detour(ways.links, ways.distances, result) }
   claim is_in_range(result)
-  claim any fork in forks { result.log_unit <= fork.log_unit + max_unit_step }
+  claim any fork in ways.forks { result.log_unit <= fork.log_unit + max_unit_step }
 
   // A first, rough weighing finds a unit that's near the heaviest exit.
-  rough = exits_among(numbers, links, distances, forks, tolerance, base_log_unit)
-  prove every i, exit in rough {
-    exit.log_weight <= forks[links[numbers[i]].to].log_unit + max_unit_step
-      and exit.log_weight <= max_log_weight
-      and if is_cheapest_way_on(links[numbers[i]], distances) { exit.log_weight >= 0.0 }
-  } by {
-    rough_weight_is_in_range(
-      log_weight_of_detour(detour_of(links[numbers[i]], distances), tolerance),
-      forks[links[numbers[i]].to],
-    )
-  }
-
+  rough = ways.exits_in(base_log_unit)
+  proof rough_exits_are_in_range(ways, rough)
   heaviest = heaviest_of(rough)
-  prove 0.0 <= heaviest <= max_log_weight
-
-  // The unit keeps this bound, which is far quicker to find here than at the end.
-  prove any next in forks { heaviest <= next.log_unit + max_unit_step }
   log_unit = heaviest.floor()
-  proof floor_is_near(heaviest)
-  exits = exits_among(numbers, links, distances, forks, tolerance, log_unit)
-  prove every i, exit in exits {
-    exit.log_weight <= 1.5 and if rough[i].log_weight == heaviest { exit.log_weight >= -0.5 }
-  } by {
-    weight_is_near_its_unit(
-      log_weight_of_detour(detour_of(links[numbers[i]], distances), tolerance),
-      forks[links[numbers[i]].to],
-      log_unit,
-    )
-  }
 
-  prove every i, number in numbers {
-    if tolerance == 0.0 and not is_cheapest_way_on(links[number], distances) {
-      exits[i].log_weight == -F64.infinity()
-    }
-  }
-
-  prove every i, number in numbers {
-    if log_unit == 0.0 and is_cheapest_way_on(links[number], distances) {
-      exits[i].log_weight >= 0.0
-    }
-  } by {
-    // Without this step, the search is long enough that it might fail in a user's program.
-    cheapest_weighs_at_least_one(
-      log_weight_of_detour(detour_of(links[numbers[i]], distances), tolerance),
-      forks[links[numbers[i]].to],
-      log_unit,
-    )
-  }
-
-  // These steps keep the search for the last two claims short.
+  exits = ways.exits_in(log_unit)
+  proof exits_are_near_their_unit(ways, rough, exits, heaviest)
   fork = Fork.new(exits, log_unit)
-  prove every exit in exits { exit.log_weight + max_log_total <= max_log_total + 1.5 } by {
-    adding_keeps_the_limit(exit.log_weight)
-  }
-
-  prove -0.5 <= fork.log_weight <= max_log_total + 1.5
-  prove if log_unit == 0.0 { fork.log_weight >= 0.0 }
-  proof near_its_unit_is_in_range(fork)
+  proof fork_is_in_range(exits, fork)
   fork
 }
 
-fn exits_among(
-  numbers: [Size],
-  links: [Link],
-  distances: [Distance?],
-  forks: [Fork],
-  tolerance: F64,
-  log_unit: F64,
-) -> List<Exit> {
-  proved require every link in links {
-    link.is_valid(distances.size) and is_no_shortcut(link, distances)
-  }
-
-  proved require every number in numbers {
-    number < links.size and leads_closer(links[number], distances)
-  }
-
-  numbers.map(number => {
-    link = links[number]
-    onward = forks[link.to].log_weight_in(log_unit)
-    Exit {
-      link: number,
-      log_weight: log_weight_of_detour(detour_of(link, distances), tolerance) + onward,
-    }
+// An exit's weight is that of its link, times that of the fork that it leads to.
+fn Ways.exits_in(self, log_unit: F64) -> List<Exit> {
+  @numbers.map(number => {
+    link = @links[number]
+    onward = @forks[link.to].log_weight_in(log_unit)
+    log_weight = log_weight_of_detour(detour_of(link, @distances), @tolerance) + onward
+    Exit { link: number, log_weight }
   })
 }
 
