@@ -162,6 +162,20 @@ spec fn carries(links: [Link], node_count: Int, trips: [TripRow], goal: Int, loa
     }
 }
 
+pub spec fn arrivals(links: [Link], loads: [Int], node: Int) -> Int {
+  range_list(0, links.size).sum(i => if links.get(i)?.to == node { loads.get(i) else 0 } else { 0 })
+}
+
+pub spec fn departures(links: [Link], loads: [Int], node: Int) -> Int {
+  range_list(0, links.size)
+    .sum(i => if links.get(i)?.from == node { loads.get(i) else 0 } else { 0 })
+}
+
+// How many travelers are at the node, if they're all at `place`.
+pub spec fn only_at(place: Int, node: Int, travelers: Int) -> Int {
+  if node == place { travelers } else { 0 }
+}
+
 spec fn only_loads_closer(links: [Link], distances: [Distance?], loads: [Int]) -> Bool {
   loads.size == links.size and every number, load in loads {
     load == 0 or (load > 0 and leads_closer(links[number], distances))

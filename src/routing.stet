@@ -41,6 +41,9 @@ type Routing {
     every fork in @forks { takes_no_detour(@links, @distances, fork) }
   }
 
+// NaN isn't one, since it fails every comparison.
+fn is_tolerance(tolerance: F64) -> Bool { tolerance >= 0.0 }
+
 // Weighs the forks that a route from the start might come to, or all of them if there's no start.
 fn Routing.new(
   map: Network,
@@ -264,4 +267,10 @@ spec fn Routing.is_true_to_its_links(self, start: Size, route: Route) -> Bool {
     and route.cost == cost_of(@links, route.links)
     and identical(route.log_probability, @log_probability_at(start, route.cost))
     and identical(route.probability, route.log_probability.exp())
+}
+
+pub spec fn never_revisits(nodes: [Int]) -> Bool {
+  every later in 0..nodes.size {
+    every earlier in 0..later { nodes[earlier] != nodes[later] }
+  }
 }

@@ -221,3 +221,13 @@ spec fn Routing.suits_a_squad(self, start: Size, path: [Int]) -> Bool {
 spec fn Routing.suits_a_squad_so_far(self, start: Size, path: [Int]) -> Bool {
   @is_eligible_so_far(start, path) and (@tolerance > 0.0 or @has_no_detour(path))
 }
+
+pub spec fn all_differ(routes: [Route]) -> Bool {
+  every later in 0..routes.size {
+    every earlier in 0..later { routes[earlier].links != routes[later].links }
+  }
+}
+
+pub spec fn is_listed(routes: [Route], path: [Int]) -> Bool {
+  any route in routes { route.links == path }
+}
