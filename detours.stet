@@ -21,8 +21,7 @@ import ./src/network {
 }
 import ./src/node_order { is_nearest_first, nodes_on_the_way }
 import ./src/paths {
-  agree, cost_of, distance_has_a_path, distance_is_least_cost, ends_nearer, has_path_of_cost,
-  is_least_cost, leads, no_path_is_a_shortcut,
+  agree, cost_of, distance_is_least_cost, ends_nearer, is_least_cost, leads, no_path_is_a_shortcut,
 }
 import ./src/race { Race }
 import ./src/rows {

@@ -24,7 +24,7 @@ pub spec fn agree(a: [Int], b: [Int], steps: Int) -> Bool {
 // A path of any length, which a `List<Int>` isn't.
 spec data Walk { path: List<Int> }
 
-pub spec fn has_path_of_cost(links: [Link], from: Int, to: Int, cost: Int) -> Bool {
+spec fn has_path_of_cost(links: [Link], from: Int, to: Int, cost: Int) -> Bool {
   any walk: Walk {
     leads(links, walk.path, from, to) and cost_of(links, walk.path) == cost
   }
@@ -83,7 +83,7 @@ pub proof fn no_path_is_a_shortcut(
 }
 
 // Some path from the node to the goal costs exactly the node's distance.
-pub proof fn distance_has_a_path(links: [Link], distances: [Int?], goal: Int, node: Int) {
+proof fn distance_has_a_path(links: [Link], distances: [Int?], goal: Int, node: Int) {
   require are_achieved(links, distances, goal), 0 <= node < distances.size
   require every link in links { link.is_valid(distances.size) }
   claim if distances[node] is some(least) { has_path_of_cost(links, node, goal, least) }

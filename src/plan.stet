@@ -30,10 +30,8 @@ pub fn Plan.new(map: Network, start: Int, goal: Int, tolerance: F64) -> Plan fai
   claim (fails :bad_start) == not (0 <= start < map.node_count)
   claim (fails :bad_goal) == (0 <= start < map.node_count and not (0 <= goal < map.node_count))
 
-  claim if fails :unreachable {
-    every path: List<Int> { not leads(map.links, path, start, goal) }
-  }
-
+  claim if fails :unreachable { is_least_cost(map.links, start, goal, none) }
+  claim if succeeds { is_least_cost(map.links, start, goal, result.least_cost) }
   claim if succeeds {
     result.links == map.links
       and result.start == start
@@ -41,28 +39,12 @@ pub fn Plan.new(map: Network, start: Int, goal: Int, tolerance: F64) -> Plan fai
       and identical(result.tolerance, tolerance)
   }
 
-  // Some path has the least cost, so a plan's goal can be reached, and no path costs less.
-  claim if succeeds { has_path_of_cost(map.links, start, goal, result.least_cost) }
-  claim if succeeds {
-    every path: List<Int> {
-      if leads(map.links, path, start, goal) { result.least_cost <= cost_of(map.links, path) }
-    }
-  }
-
   if not map.has_node(start) { fail :bad_start }
   if not map.has_node(goal) { fail :bad_goal }
   if not is_tolerance(tolerance) { fail :bad_tolerance }
 
   distances = distances_to(map, goal)
-  prove every path: List<Int> {
-    if leads(map.links, path, start, goal) {
-      distances[start] is some(least) and least <= cost_of(map.links, path)
-    }
-  } by {
-    no_path_is_a_shortcut(map.links, distances, path, start, goal)
-  }
-
-  proof distance_has_a_path(map.links, distances, goal, start)
+  proof distance_is_least_cost(map.links, distances, goal, start)
   least_cost = distances[start] else fail :unreachable
   routing = Routing.new(map, distances, start, goal, tolerance)
   Plan { links: map.links, start, goal, tolerance, least_cost, routing }
