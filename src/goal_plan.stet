@@ -35,7 +35,7 @@ pub fn GoalPlan.new(map: Network, goal: Int, tolerance: F64) -> GoalPlan fails P
   if not map.has_node(goal) { fail :bad_goal }
   if not is_tolerance(tolerance) { fail :bad_tolerance }
 
-  routing = Routing.new(map, distances_to(map, goal), none, goal, tolerance)
+  routing = Routing.for_every_start(map, goal, tolerance)
   average_detours = routing.average_detours()
   GoalPlan {
     links: map.links,
@@ -69,13 +69,7 @@ pub fn GoalPlan.average_cost(self, start: Int) -> F64 fails PlanError {
   claim succeeds == @serves(start)
   claim if fails error { @least_cost(start) fails error }
 
-  @average_from(@checked(start)) else panic("the start was checked")
-}
-
-fn GoalPlan.average_from(self, start: Size) -> F64? {
-  require start < @node_count
-
-  F64(try @routing.distances[start]) + @average_detours[start]
+  @routing.average_cost(@checked(start), @average_detours) else panic("the start was checked")
 }
 
 // Draws the route that a plan for this one trip would draw.

@@ -66,6 +66,17 @@ fn Routing.new(
   Routing { links: map.links, goal, tolerance, distances, forks, order }
 }
 
+// Searches the network, and weighs all of it.
+fn Routing.for_every_start(map: Network, goal: Size, tolerance: F64) -> Routing {
+  proved require goal < map.node_count and tolerance >= 0.0
+  claim never panics
+  claim result.links == map.links and result.forks.size == map.node_count
+  claim result.goal == goal and identical(result.tolerance, tolerance)
+  claim every node, distance in result.distances { distance is none or result.serves(node) }
+
+  Routing.new(map, distances_to(map, goal), none, goal, tolerance)
+}
+
 // The node is the goal, or there's a way on from it.
 spec fn Routing.serves(self, node: Int) -> Bool {
   0 <= node < @forks.size
@@ -154,6 +165,13 @@ fn Routing.average_detours(self) -> List<F64> {
   }
 
   averages
+}
+
+// Takes what `average_detours` gave. Returns none if the start can't reach the goal.
+fn Routing.average_cost(self, start: Size, average_detours: [F64]) -> F64? {
+  require start < @distances.size, start < average_detours.size
+
+  F64(try @distances[start]) + average_detours[start]
 }
 
 fn Routing.describe(self, start: Size, take path: List<Int>) -> Route {

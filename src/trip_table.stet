@@ -1,4 +1,4 @@
-// A whole table of trips. Its rows are served a goal at a time, and each goal's plan is dropped
+// A whole table of trips. Its rows are served a goal at a time, and each goal's routing is dropped
 // before the next is made, so that memory doesn't grow with the number of goals.
 
 part of detours
@@ -52,33 +52,58 @@ pub fn TripTable.new(map: Network, trips: [TripRow], tolerance: F64) -> TripTabl
     }
 
     if numbers.is_empty() { continue }
-    plan = GoalPlan.new(map, goal, tolerance) catch _ {
-      panic("the goal and tolerance were checked")
-    }
-
-    for at, number in numbers {
-      invariant every other, trip in trips {
-        (average_costs[other] is none) == (least_costs[other] is none)
-          and if trip.goal < goal or numbers[..at].has(other) {
-            is_least_cost(map.links, trip.start, trip.goal, least_costs[other])
-          }
-      }
-
-      start = trips[number].start
-      proof distance_is_least_cost(map.links, plan.routing.distances, goal, start)
-      least_costs[number] = plan.routing.distances[start]
-      average_costs[number] = plan.average_from(start)
-    }
+    routing = Routing.for_every_start(map, goal, tolerance)
+    routing.fill_in_costs(trips, numbers, edit least_costs, edit average_costs)
 
     proof one_goals_rows_are_good(map.node_count, trips, goal)
-    waiting = gather(map.node_count, numbers.map(number => trips[number]))
-    for link, traffic in plan.routing.expected_traffic(waiting) {
-      expected_traffic[link] += traffic
-    }
+    routing.add_traffic(numbers.map(number => trips[number]), edit expected_traffic)
   }
 
   check_reachable(map.links, trips, least_costs)
   TripTable { network: map, rows: trips, tolerance, least_costs, average_costs, expected_traffic }
+}
+
+// Sets both costs of the rows with these numbers, which all have this goal.
+fn Routing.fill_in_costs(
+  self,
+  trips: [TripRow],
+  numbers: [Size],
+  edit least_costs: List<Int?>,
+  edit average_costs: List<F64?>,
+) {
+  proved require least_costs.size == trips.size and average_costs.size == trips.size
+  proved require are_good_rows(@forks.size, trips)
+  proved require every number in numbers { number < trips.size and trips[number].goal == @goal }
+  claim never panics
+  claim least_costs.size == trips.size and average_costs.size == trips.size
+  claim every number in numbers {
+    is_least_cost(@links, trips[number].start, @goal, least_costs[number])
+      and (average_costs[number] is none) == (least_costs[number] is none)
+  }
+
+  claim every number, trip in trips {
+    trip.goal == @goal
+      or (least_costs[number] == (old least_costs)[number]
+        and identical(average_costs[number], (old average_costs)[number]))
+  }
+
+  average_detours = @average_detours()
+  for number in numbers {
+    start = trips[number].start
+    proof distance_is_least_cost(@links, @distances, @goal, start)
+    least_costs[number] = @distances[start]
+    average_costs[number] = @average_cost(start, average_detours)
+  }
+}
+
+// Adds the expected traffic of these rows, which all have this goal, to each link's total.
+fn Routing.add_traffic(self, trips: [TripRow], edit totals: List<F64>) {
+  proved require are_good_rows(@forks.size, trips)
+  proved require totals.size == @links.size and every total in totals { total >= 0.0 }
+  claim never panics
+  claim totals.size == @links.size and every total in totals { total >= 0.0 }
+
+  for link, traffic in @expected_traffic(gather(@forks.size, trips)) { totals[link] += traffic }
 }
 
 // For each link, a whole number of travelers that averages to its expected traffic. Those with the
@@ -117,7 +142,7 @@ fn TripTable.loads_toward(self, goal: Size, trips: [TripRow], edit rng: Rng) -> 
   claim never panics
   claim carries(@network.links, @network.node_count, trips, goal, result)
 
-  routing = Routing.new(@network, distances_to(@network, goal), none, goal, @tolerance)
+  routing = Routing.for_every_start(@network, goal, @tolerance)
   prove every trip in trips { trip.travelers == 0 or routing.serves(trip.start) } by {
     distance_is_least_cost(@network.links, routing.distances, goal, trip.start)
   }
