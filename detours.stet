@@ -25,8 +25,8 @@ import ./src/paths {
 }
 import ./src/race { Race }
 import ./src/rows {
-  are_good_rows, bound_for, can_be_served, check_reachable, check_rows, explains, gather,
-  is_gathered, numbers_by_goal, one_goals_rows_are_good, starting_at, travelers_in,
+  are_good_rows, can_be_served, check_reachable, check_rows, explains, gather, is_gathered,
+  numbers_by_goal, one_goals_rows_are_good, rows_with_goal, starting_at, travelers_in,
 }
 import ./src/weights {
   is_in_range, keeps_every_way_on, log_weight_of_detour, longer_detour_weighs_no_more,

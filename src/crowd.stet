@@ -114,14 +114,15 @@ fn Routing.send_on(
       and @only_changed_ahead_of(node, old waiting, waiting)
     invariant every later in i..shares.size { loads[@forks[node].branches[later].link] == 0 }
 
-    add_load(@links, edit loads, branch.link, shares[i])
+    load_link(@links, edit loads, branch.link, shares[i])
     waiting[node] -= shares[i]
     prove waiting[@links[branch.link].to] <= waiting.sum()
     waiting[@links[branch.link].to] += shares[i]
   }
 }
 
-fn add_load(links: [Link], edit loads: List<Int>, number: Size, count: Int) {
+// Gives a link its load. The claims say what that does to the counts at each node.
+fn load_link(links: [Link], edit loads: List<Int>, number: Size, count: Int) {
   proved require loads.size == links.size and number < links.size and loads[number] == 0
   claim never panics
   claim loads == (old loads).with_item_at(number, (old loads)[number] + count)

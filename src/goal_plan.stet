@@ -148,7 +148,7 @@ pub fn GoalPlan.expected_traffic(self, crowd: [CrowdRow]) -> List<F64> fails Tab
     @routing.is_traffic(result, F64(travelers_in(@trips_of(crowd))))
   }
 
-  @routing.expected_traffic(@gather(crowd))
+  @routing.expected_traffic(@check_and_gather(crowd))
 }
 
 // For each link, a whole number of travelers that averages to its expected traffic. Those who meet
@@ -163,11 +163,11 @@ pub fn GoalPlan.loads(self, crowd: [CrowdRow], edit rng: Rng) -> List<Int> fails
     carries(@links, @node_count, @trips_of(crowd), @goal, result)
   }
 
-  @routing.loads(@gather(crowd), edit rng)
+  @routing.loads(@check_and_gather(crowd), edit rng)
 }
 
 // Checks the crowd, and returns how many of it start at each node.
-fn GoalPlan.gather(self, crowd: [CrowdRow]) -> List<Int> fails TableError {
+fn GoalPlan.check_and_gather(self, crowd: [CrowdRow]) -> List<Int> fails TableError {
   claim never panics
   claim succeeds == can_be_served(@links, @node_count, @trips_of(crowd))
   claim if fails error { explains(error, @links, @node_count, @trips_of(crowd)) }

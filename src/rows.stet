@@ -73,7 +73,7 @@ pub fn numbers_by_goal(node_count: Size, rows: [TripRow]) -> List<List<Size>> {
 
   claim every number, row in rows { result[row.goal].has(number) }
   claim every goal, numbers in result {
-    numbers.map(number => rows[number]) == bound_for(rows, goal)
+    numbers.map(number => rows[number]) == rows_with_goal(rows, goal)
   }
 
   var by_goal = List.filled(node_count, List<Size>())
@@ -98,7 +98,7 @@ pub fn gather(node_count: Size, rows: [TripRow]) -> List<Int> {
   waiting
 }
 
-pub spec fn bound_for(rows: [TripRow], goal: Int) -> [TripRow] {
+pub spec fn rows_with_goal(rows: [TripRow], goal: Int) -> [TripRow] {
   rows.filter(row => row.goal == goal)
 }
 
@@ -116,7 +116,7 @@ pub spec fn is_gathered(node_count: Int, rows: [TripRow], waiting: [Int]) -> Boo
 
 pub proof fn one_goals_rows_are_good(node_count: Int, rows: [TripRow], goal: Int) {
   require are_good_rows(node_count, rows)
-  claim are_good_rows(node_count, bound_for(rows, goal))
+  claim are_good_rows(node_count, rows_with_goal(rows, goal))
 }
 
 pub spec fn are_good_rows(node_count: Int, rows: [TripRow]) -> Bool {

@@ -120,7 +120,7 @@ pub fn TripTable.loads(self, edit rng: Rng) -> List<Int> {
   for goal, numbers in numbers_by_goal(@network.node_count, @rows) {
     invariant sets.size == goal and loads.size == @network.links.size
     invariant are_sets_of(@network, @rows, sets, loads)
-    invariant every load in loads { 0 <= load <= bound_below(@rows, goal) }
+    invariant every load in loads { 0 <= load <= travelers_of_earlier_goals(@rows, goal) }
 
     proof goals_add_up(@rows, goal)
     if numbers.is_empty() {
@@ -130,7 +130,7 @@ pub fn TripTable.loads(self, edit rng: Rng) -> List<Int> {
     }
 
     more = @loads_toward(goal, numbers.map(number => @rows[number]), edit rng)
-    add_loads(edit loads, more)
+    add_to_totals(edit loads, more)
     spec sets += [more]
   }
 
@@ -138,7 +138,7 @@ pub fn TripTable.loads(self, edit rng: Rng) -> List<Int> {
 }
 
 fn TripTable.loads_toward(self, goal: Size, trips: [TripRow], edit rng: Rng) -> List<Int> {
-  proved require goal < @network.node_count and trips == bound_for(@rows, goal)
+  proved require goal < @network.node_count and trips == rows_with_goal(@rows, goal)
   claim never panics
   claim carries(@network.links, @network.node_count, trips, goal, result)
 
@@ -150,29 +150,27 @@ fn TripTable.loads_toward(self, goal: Size, trips: [TripRow], edit rng: Rng) -> 
   routing.loads(gather(@network.node_count, trips), edit rng)
 }
 
-fn add_loads(edit loads: List<Int>, more: [Int]) {
-  proved require more.size == loads.size
-  proved require every link, load in more { load >= 0 and loads[link] + load <= Int.max_value() }
+fn add_to_totals(edit totals: List<Int>, loads: [Int]) {
+  proved require loads.size == totals.size
+  proved require every link, load in loads { load >= 0 and totals[link] + load <= Int.max_value() }
   claim never panics
-  claim loads.size == more.size
-    and every link, load in loads { load == (old loads)[link] + more[link] }
+  claim totals.size == loads.size
+    and every link, total in totals { total == (old totals)[link] + loads[link] }
 
-  for link, load in more { loads[link] += load }
+  for link, load in loads { totals[link] += load }
 }
-
-spec data LoadSets { by_goal: List<List<Int>> }
 
 // The loads are the sum of one set for each goal, which carries just the rows that have that goal.
 spec fn is_sum_over_goals(map: Network, trips: [TripRow], loads: [Int]) -> Bool {
-  loads.size == map.links.size and any sets: LoadSets {
-    sets.by_goal.size == map.node_count and are_sets_of(map, trips, sets.by_goal, loads)
+  loads.size == map.links.size and any sets: List<List<Int>> {
+    sets.size == map.node_count and are_sets_of(map, trips, sets, loads)
   }
 }
 
 spec fn are_sets_of(map: Network, trips: [TripRow], sets: [List<Int>], loads: [Int]) -> Bool {
   sets.size <= map.node_count
     and (every goal, set in sets {
-      carries(map.links, map.node_count, bound_for(trips, goal), goal, set)
+      carries(map.links, map.node_count, rows_with_goal(trips, goal), goal, set)
     })
     and every link, load in loads { load == sets.sum(set => set.get(link) else 0) }
 }

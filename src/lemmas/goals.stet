@@ -11,16 +11,19 @@ proof fn distances_agree(a: Routing, b: Routing, node: Int) {
   distance_is_least_cost(b.links, b.distances, b.goal, node)
 }
 
-// The travelers for the goals before this one.
-spec fn bound_below(trips: [TripRow], goal: Int) -> Int {
+// A table serves its goals in the order of their nodes.
+spec fn travelers_of_earlier_goals(trips: [TripRow], goal: Int) -> Int {
   trips.sum(trip => if trip.goal < goal { trip.travelers } else { 0 })
 }
 
 proof fn goals_add_up(trips: [TripRow], goal: Int) {
   require every trip in trips { trip.travelers >= 0 }
-  claim bound_below(trips, goal + 1)
-    == bound_below(trips, goal) + travelers_in(bound_for(trips, goal))
-  claim 0 <= bound_below(trips, goal) <= bound_below(trips, goal + 1) <= travelers_in(trips)
+  claim travelers_of_earlier_goals(trips, goal + 1)
+    == travelers_of_earlier_goals(trips, goal) + travelers_in(rows_with_goal(trips, goal))
+  claim 0
+    <= travelers_of_earlier_goals(trips, goal)
+    <= travelers_of_earlier_goals(trips, goal + 1)
+    <= travelers_in(trips)
 }
 
 proof fn nobody_needs_no_loads(links: [Link], node_count: Int, goal: Int) {
