@@ -79,6 +79,8 @@ fn Routing.fill_in_costs(
   claim every number in numbers {
     is_least_cost(@links, trips[number].start, @goal, least_costs[number])
       and (average_costs[number] is none) == (least_costs[number] is none)
+  } by {
+    distance_is_least_cost(@links, @distances, @goal, trips[number].start)
   }
 
   claim every number, trip in trips {
@@ -88,9 +90,14 @@ fn Routing.fill_in_costs(
   }
 
   average_detours = @average_detours()
-  for number in numbers {
+  for at, number in numbers {
+    // This keeps the search short.
+    invariant every done in 0..at {
+      least_costs[numbers[done]] == @distances[trips[numbers[done]].start]
+        and (average_costs[numbers[done]] is none) == (least_costs[numbers[done]] is none)
+    }
+
     start = trips[number].start
-    proof distance_is_least_cost(@links, @distances, @goal, start)
     least_costs[number] = @distances[start]
     average_costs[number] = @average_cost(start, average_detours)
   }

@@ -61,6 +61,12 @@ pub fn weigh(links: [Link], distances: [Distance?], order: [Size], tolerance: F6
   for at, node in order {
     invariant every fork in forks { is_in_range(fork) and fork.log_unit <= log_unit_limit(at) }
 
+    // These two keep the search short.
+    invariant every other, fork in forks { fork.is_end() != order[..at].has(other) }
+    invariant every other, fork in forks {
+      fork.is_end() or keeps_every_way_on(links, distances, other, fork)
+    }
+
     proof limit_leaves_room(at)
     forks[node] = fork_among(Ways { numbers: ways_on[node], links, distances, forks, tolerance })
   }
