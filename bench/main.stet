@@ -1,30 +1,11 @@
 // Times each call on a grid of a million nodes and four million links, from corner to corner.
 
-import detours { CrowdRow, GoalPlan, Link, Network, Plan }
+import detours { CrowdRow, GoalPlan, Network, Plan }
 import math
 import random { Rng }
+import /test/streets { square_of_streets }
 
 const side = 1000
-
-fn streets(edit rng: Rng) -> List<Link> {
-  var links = List<Link>()
-  for node in 0..side * side {
-    if node % side > 0 {
-      add_street(edit links, node - 1, node, rng.between(100, 130))
-    }
-
-    if node >= side {
-      add_street(edit links, node - side, node, rng.between(100, 130))
-    }
-  }
-
-  links
-}
-
-fn add_street(edit links: List<Link>, a: Int, b: Int, cost: Int) {
-  links.push(Link { from: a, to: b, cost })
-  links.push(Link { from: b, to: a, cost })
-}
 
 // Prints how long it has been since the last lap, and starts the next.
 fn lap(edit began: MonotonicTime, what: Str) {
@@ -34,7 +15,7 @@ fn lap(edit began: MonotonicTime, what: Str) {
 
 fn main() {
   var rng = random.new(1)
-  links = streets(edit rng)
+  links = square_of_streets(side, () => rng.between(100, 130))
 
   var began = Clock.monotonic()
   city = Network.new(side * side, links)

@@ -53,5 +53,5 @@ echo "Every program was released."
 
 # A release searches longer than this does, which leaves a margin for programs that weren't tried.
 mkdir "$scratch/bare"
-cp -R detours.stet package.stet src tests "$scratch/bare"
+cp -R detours.stet package.stet src test tests "$scratch/bare"
 (cd "$scratch/bare" && stet prove --fresh)

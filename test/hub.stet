@@ -3,25 +3,11 @@
 
 import detours { Link, Network, Plan }
 import random
-import tasks
-import ./streets { grid }
+import ./squad_check { check_squad }
+import ./streets { uneven_streets }
 
 const corners = 100 * 100
 const lanes = 100_000
-
-fn check_squad(name: Str, plan: Plan) {
-  began = Clock.monotonic()
-  routes = tasks.isolated(limits: tasks.Limits { memory: 50 << 20 }, () => {
-    var rng = random.new(1)
-    plan.draw_distinct(500, edit rng)
-  })
-
-  taken = Clock.monotonic() - began
-  Console.print("{taken.ms()} ms: {routes.size} routes through {name}")
-  if Set.of(routes.map(route => route.links)).size != 500 { panic("500 routes should differ") }
-  if routes.any(route => plan.route_along(route.links) != route) { panic("a route is wrong") }
-  if taken > 1s { panic("the squad should take under a second") }
-}
 
 // What the hub's links cost. A shortcut that suits one of these may stall on another.
 type Spread = equal | varied | rising | one_cheap
@@ -55,14 +41,14 @@ fn spokes(streets: [Link], spread: Spread, tolerance: F64) -> Plan {
 fn check_hubs(streets: [Link], tolerance: F64) {
   for spread in Spread.all {
     name = "{spread.name} links, at a tolerance of {tolerance}"
-    check_squad("parallel {name}", parallel(streets, spread, tolerance))
-    check_squad("spreading {name}", spokes(streets, spread, tolerance))
+    check_squad("through parallel {name}", parallel(streets, spread, tolerance), 500, limit: 1s)
+    check_squad("through spreading {name}", spokes(streets, spread, tolerance), 500, limit: 1s)
   }
 }
 
 fn main() {
   var rng = random.new(1)
-  streets = grid(100, edit rng)
+  streets = uneven_streets(100, edit rng)
   check_hubs(streets, 25.0)
   check_hubs(streets, 1e-9)
 

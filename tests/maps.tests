@@ -1,6 +1,7 @@
 // Networks for the tests to plan on.
 
 import detours { Link, Network, Plan, TripRow }
+import /test/streets { square_of_streets }
 import ./model
 
 // With so few nodes and costs, generated links often meet and their routes often tie.
@@ -146,17 +147,7 @@ pub fn Town.trips(self) -> List<Trip> {
   trips
 }
 
-// A square of streets, with a link each way between neighbors. The node at (x, y) is y * side + x.
+// A square of streets that all cost the same.
 pub fn grid(side: Size, cost: Int) -> Network {
-  var links = List<Link>()
-  for node in 0..side * side {
-    if node % side > 0 { links.extend(both_ways(node - 1, node, cost)) }
-    if node >= side { links.extend(both_ways(node - side, node, cost)) }
-  }
-
-  Network.new(side * side, links)
-}
-
-fn both_ways(a: Int, b: Int, cost: Int) -> [Link; 2] {
-  [Link { from: a, to: b, cost }, Link { from: b, to: a, cost }]
+  Network.new(side * side, square_of_streets(side, () => cost))
 }
