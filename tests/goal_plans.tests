@@ -1,18 +1,14 @@
 import detours { GoalPlan, Link, Network, Plan, Route }
 import random
-import ./maps { Node, Town, double_chain, grid, town_size, village }
+import ./maps { Node, Town, city_of_ties, double_chain, town_size, village }
 import ./model
-
-fn route(plan: GoalPlan, start: Int, path: [Int]) -> Route {
-  plan.route_along(start, path) else panic("it's eligible")
-}
 
 test "one plan has the routes from every start" {
   plan = GoalPlan.new(village(), 3, 10.0)
   expect plan.least_cost(4) == 50 and plan.average_cost(4).to_fixed(3) == "52.689"
-  expect route(plan, 4, [4, 0, 1]).probability.to_fixed(3) == "0.731"
-  expect route(plan, 4, [4, 2, 3]).probability.to_fixed(3) == "0.269"
-  expect route(plan, 2, [3]).probability == 1.0
+  expect plan.route_along(4, [4, 0, 1])?.probability.to_fixed(3) == "0.731"
+  expect plan.route_along(4, [4, 2, 3])?.probability.to_fixed(3) == "0.269"
+  expect plan.route_along(2, [3])?.probability == 1.0
   expect plan.route_along(1, [1, 5, 0, 1]) is none
 
   var rng = random.new(1)
@@ -105,14 +101,12 @@ test "a seed draws the routes that it would from a plan for that trip" (town: To
   }
 }
 
-// With so few costs, many corners are equally far from the goal.
 test "so it does from every corner of a city" {
-  var rng = random.new(1)
-  city = Network.new(225, grid(15, 1).links.map(link => Link { ..link, cost: rng.between(1, 3) }))
+  city = city_of_ties()
   goal = each(0, 100)
   tolerance = each(0.0, 0.7, F64.infinity())
   plan = GoalPlan.new(city, goal, tolerance)
-  for start in 0..225 {
+  for start in 0..city.node_count {
     expect_same_draws(plan, Plan.new(city, start, goal, tolerance), start)
   }
 }

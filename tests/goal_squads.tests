@@ -1,6 +1,6 @@
-import detours { GoalPlan, Link, Network, Plan }
+import detours { GoalPlan, Plan }
 import random
-import ./maps { Few, Town, grid, network_of, three_ways }
+import ./maps { Few, Town, city_of_ties, network_of, three_ways }
 
 fn expect_same_squads(plan: GoalPlan, single: Plan, count: Int, seed: Int) {
   var one = random.new(seed), other = random.new(seed)
@@ -54,14 +54,12 @@ test "a seed gives the list that it would from a plan for that trip" (
   }
 }
 
-// With so few costs, many corners are equally far from the goal.
 test "so it does from every corner of a city" {
-  var rng = random.new(1)
-  city = Network.new(225, grid(15, 1).links.map(link => Link { ..link, cost: rng.between(1, 3) }))
+  city = city_of_ties()
   goal = each(0, 100)
   tolerance = each(0.0, 0.7, F64.infinity())
   plan = GoalPlan.new(city, goal, tolerance)
-  for start in 0..225 {
+  for start in 0..city.node_count {
     expect_same_squads(plan, Plan.new(city, start, goal, tolerance), 20, start)
   }
 }

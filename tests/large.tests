@@ -1,6 +1,6 @@
 import detours { GoalPlan, Link, Network, Plan, TripRow, TripTable }
 import random
-import ./maps { double_chain, grid }
+import ./maps { chain, double_chain, grid }
 import ./model
 
 // The routes are the ways to order 599 steps right and 599 down, and there are some 10^359.
@@ -19,8 +19,7 @@ test "a grid of 600 by 600 agrees with the binomial formula" {
 
 test "a route may have 200,000 links" {
   length = 200_000
-  road = Network.new(length + 1, List.filled_by(length, i => Link { from: i, to: i + 1, cost: 1 }))
-  plan = Plan.new(road, 0, length, 1.0)
+  plan = Plan.new(chain(length), 0, length, 1.0)
   var rng = random.new(1)
   route = plan.draw(edit rng)
   expect route.cost == length and route.probability == 1.0
@@ -44,8 +43,7 @@ test "rounding doesn't build up over 200,000 links of unequal weight" {
 // If any of these calls looked at the whole road, the test would take hours.
 test "a start that's near the goal costs little, however large the network" {
   length = 200_000
-  road = Network.new(length + 1, List.filled_by(length, i => Link { from: i, to: i + 1, cost: 1 }))
-  plan = GoalPlan.new(road, length, 1.0)
+  plan = GoalPlan.new(chain(length), length, 1.0)
   var rng = random.new(1)
   for far_start in 0..length {
     expect plan.least_cost(far_start) == length - far_start
@@ -56,9 +54,8 @@ test "a start that's near the goal costs little, however large the network" {
 
 test "a table may have 200,000 starts for one goal" {
   length = 200_000
-  road = Network.new(length + 1, List.filled_by(length, i => Link { from: i, to: i + 1, cost: 1 }))
   rows = List.filled_by(length, start => TripRow { start, goal: length, travelers: 1 })
-  study = TripTable.new(road, rows, 1.0)
+  study = TripTable.new(chain(length), rows, 1.0)
   var rng = random.new(1)
   expect study.loads(edit rng) == List.filled_by(length, link => link + 1)
   expect study.expected_traffic == List.filled_by(length, link => F64(link + 1))

@@ -1,6 +1,7 @@
 // Networks for the tests to plan on.
 
 import detours { Link, Network, Plan, TripRow }
+import random
 import /test/streets { square_of_streets }
 import ./model
 
@@ -58,6 +59,11 @@ pub fn three_ways() -> Network {
 
 // Links from node 0 to node 1, with these costs.
 pub fn lanes_costing(costs: [Int]) -> List<(Int, Int, Int)> { costs.map(cost => (0, 1, cost)) }
+
+// A row of nodes, each joined to the next by one link that costs 1.
+pub fn chain(length: Size) -> Network {
+  Network.new(length + 1, List.filled_by(length, i => Link { from: i, to: i + 1, cost: 1 }))
+}
 
 // A row of nodes, each joined to the next by two links that cost 1. It has 2^length routes.
 pub fn double_chain(length: Size) -> Network {
@@ -150,4 +156,14 @@ pub fn Town.trips(self) -> List<Trip> {
 // A square of streets that all cost the same.
 pub fn grid(side: Size, cost: Int) -> Network {
   Network.new(side * side, square_of_streets(side, () => cost))
+}
+
+// A city of 15 by 15 corners. With so few costs, many corners are equally far from any goal.
+pub fn city_of_ties() -> Network {
+  var rng = random.new(1)
+  streets = grid(15, 1)
+  Network.new(streets.node_count, streets.links.map(link => Link {
+    ..link,
+    cost: rng.between(1, 3),
+  }))
 }
