@@ -20,13 +20,13 @@ test "a crowd from three starts is pooled where it meets" {
   plan = GoalPlan.new(village(), 3, 10.0)
   crowd = crowd_of([(0, 100), (4, 50), (2, 7)])
   expect plan.expected_traffic(crowd).map(traffic => traffic.to_fixed(3))
-    == ["109.659", "109.659", "40.341", "47.341", "50.000", "0.000"]
+    == ["109.659", "109.659", "40.341", "47.341", "0.000", "50.000"]
 
   var rounded_up = 0
   for seed in 0..10_000 {
     var rng = random.new(seed)
     loads = plan.loads(crowd, edit rng)
-    expect loads == [110, 110, 40, 47, 50, 0] or loads == [109, 109, 41, 48, 50, 0]
+    expect loads == [110, 110, 40, 47, 0, 50] or loads == [109, 109, 41, 48, 0, 50]
     if loads[0] == 110 { rounded_up += 1 }
   }
 

@@ -6,10 +6,10 @@ import ./model
 test "one plan has the routes from every start" {
   plan = GoalPlan.new(village(), 3, 10.0)
   expect plan.least_cost(4) == 50 and plan.average_cost(4).to_fixed(3) == "52.689"
-  expect plan.route_along(4, [4, 0, 1])?.probability.to_fixed(3) == "0.731"
-  expect plan.route_along(4, [4, 2, 3])?.probability.to_fixed(3) == "0.269"
+  expect plan.route_along(4, [5, 0, 1])?.probability.to_fixed(3) == "0.731"
+  expect plan.route_along(4, [5, 2, 3])?.probability.to_fixed(3) == "0.269"
   expect plan.route_along(2, [3])?.probability == 1.0
-  expect plan.route_along(1, [1, 5, 0, 1]) is none
+  expect plan.route_along(1, [1, 4, 0, 1]) is none
 
   var rng = random.new(1)
   expect plan.draw(2, edit rng).links == [3]

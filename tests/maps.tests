@@ -45,17 +45,17 @@ pub fn rows_of(rows: [(Int, Int, Int)]) -> List<TripRow> {
   rows.map(((start, goal, travelers)) => TripRow { start, goal, travelers })
 }
 
-// From node 0 to node 3, links 0 and 1 cost 40, and links 2 and 3 cost 50. Link 4 comes in from
-// node 4, which nothing leads to, and link 5 goes back from node 3 to node 0. Node 5 has no links.
-pub fn village() -> Network {
-  network_of(6, [(0, 1, 20), (1, 3, 20), (0, 2, 25), (2, 3, 25), (4, 0, 10), (3, 0, 30)])
+// From node 0 to node 3, links 0 and 1 cost 40, and links 2 and 3 cost 50. Link 4 is the one given.
+// Link 5 comes in from node 4, which nothing leads to. Node 5 has no links.
+fn village_with(link: (Int, Int, Int)) -> Network {
+  network_of(6, [(0, 1, 20), (1, 3, 20), (0, 2, 25), (2, 3, 25), link, (4, 0, 10)])
 }
 
-// From node 0 to node 3, links 0 and 1 cost 40, links 2 and 3 cost 50, and link 4 costs 60. Link 5
-// comes in from node 4. Node 5 has no links.
-pub fn three_ways() -> Network {
-  network_of(6, [(0, 1, 20), (1, 3, 20), (0, 2, 25), (2, 3, 25), (0, 3, 60), (4, 0, 10)])
-}
+// Link 4 goes back from node 3 to node 0.
+pub fn village() -> Network { village_with((3, 0, 30)) }
+
+// Link 4 is a third way from node 0 to node 3, which costs 60.
+pub fn three_ways() -> Network { village_with((0, 3, 60)) }
 
 // Links from node 0 to node 1, with these costs.
 pub fn lanes_costing(costs: [Int]) -> List<(Int, Int, Int)> { costs.map(cost => (0, 1, cost)) }

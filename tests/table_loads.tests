@@ -18,7 +18,7 @@ test "travelers may pass through another row's start or goal" (seed: Int) {
   others: List<(Int, Int, Int)> = [(3, 0, 10), (1, 2, 4), (2, 2, 9), (5, 3, 0)]
   rows = [(0, 3, 10)] + others
   loads = village_loads(rows, 10.0, seed)
-  expect loads == [7, 11, 7, 3, 0, 14] or loads == [8, 12, 6, 2, 0, 14]
+  expect loads == [7, 11, 7, 3, 14, 0] or loads == [8, 12, 6, 2, 14, 0]
   expect village_loads(rows.reversed(), 10.0, seed) == loads
   expect village_loads([(0, 3, 6), (0, 3, 4)] + others, 10.0, seed) == loads
 }
@@ -34,7 +34,7 @@ test "a thousand lone travelers are pooled before they're rounded" (seed: Int) {
 test "nobody is lost from the largest table" (seed: Int) {
   most = Int.max_value()
   expect village_loads([(0, 3, most - 1), (1, 3, 1)], 0.0, seed) == [most - 1, most, 0, 0, 0, 0]
-  expect village_loads([(4, 3, most - 1), (4, 1, 1)], 0.0, seed) == [most, most - 1, 0, 0, most, 0]
+  expect village_loads([(4, 3, most - 1), (4, 1, 1)], 0.0, seed) == [most, most - 1, 0, 0, 0, most]
 }
 
 test "an empty table loads nothing" {

@@ -6,7 +6,7 @@ test "a table gives each link's expected traffic, and each row's costs" {
   rows = rows_of([(0, 3, 10), (3, 0, 10), (1, 2, 4), (2, 2, 9), (5, 3, 0)])
   study = TripTable.new(village(), rows, 10.0)
   expect study.expected_traffic.map(traffic => traffic.to_fixed(3))
-    == ["7.311", "11.311", "6.689", "2.689", "0.000", "14.000"]
+    == ["7.311", "11.311", "6.689", "2.689", "14.000", "0.000"]
   expect study.least_costs == [40, 30, 75, 0, none]
   expect study.average_costs.map(cost => cost?.to_fixed(3) else "none")
     == ["42.689", "30.000", "75.000", "0.000", "none"]
