@@ -95,13 +95,13 @@ fn expect_same_draws(plan: GoalPlan, single: Plan, seed: Int) {
   expect one.next() == other.next()
 }
 
-test "a seed draws the routes that it would from a plan for that trip" (town: Town, seed: Int) {
+test "a goal's plan draws the same routes as a trip's plan" (town: Town, seed: Int) {
   for trip in town.trips() {
     expect_same_draws(GoalPlan.new(town.network(), trip.goal, town.tolerance()), trip.plan, seed)
   }
 }
 
-test "so it does from every corner of a city" {
+test "a goal's plan draws the same routes as a trip's plan, from every corner of a city" {
   city = city_of_ties()
   goal = each(0, 100)
   tolerance = each(0.0, 0.7, F64.infinity())

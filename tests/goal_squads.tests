@@ -21,7 +21,7 @@ test "a goal's plan gives a squad different routes from any start" (seed: Int) {
   expect only.links.is_empty() and only.probability == 1.0
 }
 
-test "it goes on to a far dearer bridge too, unless there's no tolerance" (seed: Int) {
+test "a goal's plan gives a squad a far dearer bridge, unless there's no tolerance" (seed: Int) {
   bridges = network_of(2, [(0, 1, 1000), (0, 1, 2100)])
   count = each(2, 3)
   var rng = random.new(seed)
@@ -43,18 +43,14 @@ test "the start is checked before the count, and no refusal draws a number" {
   expect rng.next() == untouched.next()
 }
 
-test "a seed gives the list that it would from a plan for that trip" (
-  town: Town,
-  count: Few,
-  seed: Int,
-) {
+test "a goal's plan gives the same squad as a trip's plan" (town: Town, count: Few, seed: Int) {
   for trip in town.trips() {
     plan = GoalPlan.new(town.network(), trip.goal, town.tolerance())
     expect_same_squads(plan, trip.plan, count, seed)
   }
 }
 
-test "so it does from every corner of a city" {
+test "a goal's plan gives the same squad as a trip's plan, from every corner of a city" {
   city = city_of_ties()
   goal = each(0, 100)
   tolerance = each(0.0, 0.7, F64.infinity())

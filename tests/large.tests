@@ -71,7 +71,7 @@ test "a squad may take every one of 200,000 lanes" {
   expect routes.map(route => route.links[0]).sorted() == List.filled_by(lanes, lane => lane)
 }
 
-test "and at a tiny tolerance, it takes them cheapest first" {
+test "at a tiny tolerance, a squad takes 200,000 lanes cheapest first" {
   set_time_limit(120s)
   lanes = List.filled_by(200_000, i => Link { from: 0, to: 1, cost: 1 + i * 7919 % 200_000 })
   var rng = random.new(1)

@@ -216,7 +216,7 @@ fn expect_fair_lists(plan: Plan, ways: [model.Way], count: Int, lists: Int, seed
   }
 }
 
-test "each later route comes up as often as the model says" (town: Town, seed: Int) {
+test "a squad's routes have the model's odds" (town: Town, seed: Int) {
   set_time_limit(120s)
   for trip in town.trips() {
     if trip.ways.size > 1 {
@@ -226,7 +226,7 @@ test "each later route comes up as often as the model says" (town: Town, seed: I
 }
 
 // Routes across a grid part and meet again, and may share a detour before they part.
-test "so it does across a grid, down to the last route" {
+test "a squad's routes have the model's odds across a grid, down to the last route" {
   set_time_limit(120s)
   var rng = random.new(1)
   streets = grid(3, 1).links.map(link => Link { ..link, cost: rng.between(10, 19) })
@@ -238,7 +238,7 @@ test "so it does across a grid, down to the last route" {
 
 // After the direct link come six routes that share a vast detour. Added to that in a float, their
 // small differences would be lost, and so would whatever breaks their ties.
-test "and so it does behind the longest detour, however tiny the tolerance" {
+test "a squad's routes have the model's odds behind the longest detour, at tiny tolerances" {
   set_time_limit(120s)
   lanes = [(0, 1, 0xffff_ffff), (0, 1, 0xffff_ffff), (1, 2, 1), (1, 2, 1), (1, 2, 2)]
   map = network_of(3, [(0, 2, 2)] + lanes)
@@ -249,7 +249,7 @@ test "and so it does behind the longest detour, however tiny the tolerance" {
 }
 
 // Node 1 has 14 ways on, which are listed among the other nodes' links.
-test "and so it does through a hub" {
+test "a squad's routes have the model's odds through a hub" {
   set_time_limit(120s)
   var rng = random.new(each(1..4))
   var links: List<(Int, Int, Int)> = [(0, 1, 9), (0, 1, 9), (0, 1, 11)]

@@ -51,7 +51,7 @@ test "doors that open on two streets by turns don't send a whole crowd down one"
   expect samples.all(loads => loads[2..].all(load => load is 0 | 1))
 }
 
-test "nor do they when the streets cost the same" {
+test "doors that open by turns on two streets of equal cost don't bunch a crowd" {
   planner = each(Planner.all)
   samples = crowds(planner, stadium(100, 20), 150)
   expect_first_street(samples, average: 75.0, deviation: 6.12)
