@@ -3,8 +3,8 @@
 
 import detours { Link, Network, Plan }
 import random { Rng }
+import ./compare { has_same_digits, is_plausible }
 import ./maps { grid }
-import ./model
 
 const side = 20
 const corners = side * side
@@ -35,7 +35,7 @@ test "a route's probability is the product of its chances at each corner" (
     var product = 1.0
     for at, number in route.links { product *= chances[number] / leaving[route.nodes[at]] }
 
-    expect model.has_same_digits(route.probability, product)
+    expect has_same_digits(route.probability, product)
   }
 }
 
@@ -51,7 +51,7 @@ test "draws and loads both use each link as often as its chance says" {
   crowd = 1_000_000_000_000
   loads = plan.loads(crowd, edit rng)
   for number, chance in plan.link_chances() {
-    expect model.is_plausible(counts.get(number) else 0, 10_000, chance)
+    expect is_plausible(counts.get(number) else 0, 10_000, chance)
     expect F64(loads[number]).is_near(chance * F64(crowd), F64(plan.links.size))
   }
 }

@@ -1,5 +1,8 @@
 import detours { Plan, Travelers }
 import random
+import sim
+import tasks
+import ./compare { is_plausible }
 import ./maps { Town, diamond, grid, lanes_costing, network_of, town_size }
 import ./model { surpluses }
 
@@ -51,7 +54,7 @@ test "a share of far less than one traveler is rounded up as often as it should 
   var rng = random.new(1), total = 0
   for _ in 0..100_000 { total += plan.loads(travelers, edit rng)[rare] }
 
-  expect model.is_plausible(total, 100_000, F64(travelers) / (1.0 + 2.0 * 5.0.exp()))
+  expect is_plausible(total, 100_000, F64(travelers) / (1.0 + 2.0 * 5.0.exp()))
 }
 
 // The chances go from 2e-9 to below the smallest that can be drawn.
@@ -92,4 +95,15 @@ test "no link is loaded by an empty crowd, or by one that starts at the goal" {
   street = network_of(2, [(0, 1, 1), (1, 0, 1)])
   expect Plan.new(street, 0, 1, 1.0).loads(0, edit rng) == [0, 0]
   expect Plan.new(street, 0, 0, 1.0).loads(9, edit rng) == [0, 0]
+}
+
+test "a negative number of travelers panics, and gets no answer" {
+  plan = Plan.new(diamond(), 0, 3, 1.0)
+  travelers = each(-1, Int.min_value())
+  sim.allow_panics(2)
+  expect tasks.isolated(() => plan.expected_traffic(travelers)) fails tasks.StopReport { .. }
+  expect tasks.isolated(() => {
+    var rng = random.new(1)
+    plan.loads(travelers, edit rng)
+  }) fails tasks.StopReport { .. }
 }

@@ -1,7 +1,7 @@
 import detours { Plan }
 import random
+import ./compare { is_plausible }
 import ./maps { Town, diamond, double_chain, grid, network_of }
-import ./model { is_plausible }
 
 // How many times each path came up.
 fn tally(plan: Plan, draws: Int, seed: Int) -> Map<List<Int>, Int> {

@@ -1,5 +1,6 @@
 import detours { CrowdRow, GoalPlan, Travelers, TripRow }
 import random
+import ./compare { is_plausible, is_same_traffic }
 import ./maps { Demand, Node, Town, town_size, village }
 import ./model
 
@@ -30,7 +31,7 @@ test "a crowd from three starts is pooled where it meets" {
     if loads[0] == 110 { rounded_up += 1 }
   }
 
-  expect model.is_plausible(rounded_up, 10_000, 0.659)
+  expect is_plausible(rounded_up, 10_000, 0.659)
 }
 
 test "a crowd's expected traffic is the sum of its rows'" (town: Town, goal: Node, demand: Demand) {
@@ -38,7 +39,7 @@ test "a crowd's expected traffic is the sum of its rows'" (town: Town, goal: Nod
   found = GoalPlan.new(town.network(), goal, town.tolerance()).expected_traffic(without_goals(rows))
   expect found.size == town.links().size
   for link, expected in model.traffic(town.links(), rows, town.tolerance()) {
-    expect model.is_same_traffic(found[link], expected)
+    expect is_same_traffic(found[link], expected)
   }
 }
 

@@ -1,5 +1,6 @@
 import detours { GoalPlan, Link, Network, Plan, Route }
 import random
+import ./compare { has_same_digits }
 import ./maps { Node, Town, city_of_ties, double_chain, town_size, village }
 import ./model
 
@@ -56,7 +57,7 @@ test "each start has the model's least cost, or is unreachable" (town: Town, goa
 test "each start has the model's average cost, which is never below its least" (town: Town) {
   for trip in town.trips() {
     average = GoalPlan.new(town.network(), trip.goal, town.tolerance()).average_cost(trip.start)
-    expect model.has_same_digits(average, model.average_cost(trip.ways))
+    expect has_same_digits(average, model.average_cost(trip.ways))
     expect average >= F64(trip.plan.least_cost)
     if town.tolerance() == 0.0 { expect average == F64(trip.plan.least_cost) }
   }
@@ -70,7 +71,7 @@ test "an average cost doesn't need the routes to be listed" {
   plan = GoalPlan.new(Network.new(length + 1, road), length, 2.0)
   start = each(0, 777, length - 1)
   per_fork = 1.0 + 3.0 / (1.0 + 1.5.exp())
-  expect model.has_same_digits(plan.average_cost(start), F64(length - start) * per_fork)
+  expect has_same_digits(plan.average_cost(start), F64(length - start) * per_fork)
 }
 
 type LinkNumber = Int where -1 <= it < 12

@@ -4,8 +4,8 @@
 import detours { Link, Network, Plan }
 import math
 import random
+import ./compare { has_same_digits }
 import ./maps { Blocks, Percent }
-import ./model
 
 // A row of `length` forks, each with a lane of each of these costs.
 data Stretch { lanes: List<Blocks>, length: Int }
@@ -42,7 +42,7 @@ test "twin highways of 100,000 forks each get half of a crowd" {
   plan = Plan.new(twin_highways([narrow, wide]), 0, 1, 1.0)
   var rng = random.new(1)
   expect (plan.loads(1_000_000_000, edit rng)[0] - 500_000_000).abs() <= 1
-  expect model.has_same_digits(plan.link_chances()[0], 0.5)
+  expect has_same_digits(plan.link_chances()[0], 0.5)
 }
 
 type Lanes = List<Blocks> where 1 <= it.size <= 4

@@ -1,7 +1,7 @@
 import detours { GoalPlan, Link, Network, Plan, TripRow, TripTable }
 import random
+import ./compare { has_same_digits, is_plausible }
 import ./maps { chain, double_chain, grid }
-import ./model
 
 // The routes are the ways to order 599 steps right and 599 down, and there are some 10^359.
 test "a grid of 600 by 600 agrees with the binomial formula" {
@@ -37,7 +37,7 @@ test "a node may have 200,000 links" {
 test "rounding doesn't build up over 200,000 links of unequal weight" {
   lanes = List.filled(200_000, Link { from: 0, to: 1, cost: 2 })
   plan = Plan.new(Network.new(2, [Link { from: 0, to: 1, cost: 1 }] + lanes), 0, 1, 1.0)
-  expect model.has_same_digits(plan.link_chances()[0], 1.0 / (1.0 + 200_000.0 * (-1.0).exp()))
+  expect has_same_digits(plan.link_chances()[0], 1.0 / (1.0 + 200_000.0 * (-1.0).exp()))
 }
 
 // If any of these calls looked at the whole road, the test would take hours.
@@ -90,6 +90,6 @@ test "a squad's routes are independent where each probability is too small for a
     if one.links[1999] == other.links[1999] { same_last_lane += 1 }
   }
 
-  expect model.is_plausible(same_first_lane, 1000, 0.5)
-  expect model.is_plausible(same_last_lane, 1000, 0.5)
+  expect is_plausible(same_first_lane, 1000, 0.5)
+  expect is_plausible(same_last_lane, 1000, 0.5)
 }

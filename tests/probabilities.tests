@@ -1,6 +1,6 @@
 import detours { Plan, Route }
+import ./compare { has_same_digits, is_same_logarithm }
 import ./maps { Town, diamond, double_chain, network_of }
-import ./model
 
 fn route(plan: Plan, path: [Int]) -> Route { plan.route_along(path) else panic("it's eligible") }
 
@@ -15,8 +15,8 @@ test "each route has the model's cost and probability" (town: Town) {
     for way in trip.ways {
       found = route(trip.plan, way.links)
       expect found.cost == way.cost and found.probability.is_near(way.probability, 1e-12)
-      expect model.has_same_digits(found.probability, way.probability)
-      expect model.is_same_logarithm(found.log_probability, way.log_probability)
+      expect has_same_digits(found.probability, way.probability)
+      expect is_same_logarithm(found.log_probability, way.log_probability)
     }
   }
 }
@@ -45,9 +45,9 @@ test "the odds against a detour follow the formula, at any size of detour and to
   exponent = each(1e-290, 1e-9, 0.01, 0.5, 1.0, 4.0, 50.0, 600.0, 1e6, 1e15, 1e300)
   plan = Plan.new(network_of(2, [(1, 0, 1), (1, 0, 1 + detour)]), 1, 0, F64(detour) / exponent)
   odds = (-exponent).exp()
-  expect model.is_same_logarithm(route(plan, [1]).log_probability, -exponent - odds.log1p())
-  expect model.has_same_digits(route(plan, [0]).probability, 1.0 / (1.0 + odds))
-  expect model.has_same_digits(plan.link_chances()[1], odds / (1.0 + odds))
+  expect is_same_logarithm(route(plan, [1]).log_probability, -exponent - odds.log1p())
+  expect has_same_digits(route(plan, [0]).probability, 1.0 / (1.0 + odds))
+  expect has_same_digits(plan.link_chances()[1], odds / (1.0 + odds))
 }
 
 test "detours add up along a route, past what one link can cost" {

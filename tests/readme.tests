@@ -1,8 +1,6 @@
 import detours { CrowdRow, GoalPlan, Plan, TripTable }
 import random
-import sim
-import tasks
-import ./maps { diamond, network_of, rows_of }
+import ./maps { network_of, rows_of }
 
 // The examples share one town and one generator.
 test "the README's examples give what they say" {
@@ -30,15 +28,4 @@ test "the README's examples give what they say" {
 
   expect plan.draw_distinct(2, edit rng).map(way => way.nodes) == [[0, 1, 3], [0, 2, 3]]
   expect gate.draw_distinct(start: 0, count: 4, edit rng).size == 2
-}
-
-test "a negative number of travelers panics, and gets no answer" {
-  plan = Plan.new(diamond(), 0, 3, 1.0)
-  travelers = each(-1, Int.min_value())
-  sim.allow_panics(2)
-  expect tasks.isolated(() => plan.expected_traffic(travelers)) fails tasks.StopReport { .. }
-  expect tasks.isolated(() => {
-    var rng = random.new(1)
-    plan.loads(travelers, edit rng)
-  }) fails tasks.StopReport { .. }
 }

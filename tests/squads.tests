@@ -1,7 +1,8 @@
 import detours { CountError, Link, Network, Plan, Route }
 import random
+import ./compare { is_plausible }
 import ./maps { Town, diamond, double_chain, grid, lanes_costing, network_of, three_ways }
-import ./model { is_plausible }
+import ./model
 
 const seeds = 20_000
 

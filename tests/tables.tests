@@ -1,4 +1,5 @@
 import detours { Network, TableError, TripRow, TripTable }
+import ./compare { has_same_digits, is_same_traffic }
 import ./maps { Count, Demand, Node, Town, rows_of, three_ways, town_size, village }
 import ./model
 
@@ -28,14 +29,14 @@ test "a table's traffic and costs are the model's" (town: Town, demand: Demand) 
   study = TripTable.new(town.network(), rows, town.tolerance())
   expect study.expected_traffic.size == links.size
   for link, expected in model.traffic(links, rows, town.tolerance()) {
-    expect model.is_same_traffic(study.expected_traffic[link], expected)
+    expect is_same_traffic(study.expected_traffic[link], expected)
   }
 
   for number, row in rows {
     ways = model.ways(links, row.start, row.goal, town.tolerance())
     expect study.least_costs[number] == ways.map(way => way.cost).min()
     if study.average_costs[number] is some(average) {
-      expect not ways.is_empty() and model.has_same_digits(average, model.average_cost(ways))
+      expect not ways.is_empty() and has_same_digits(average, model.average_cost(ways))
     } else {
       expect ways.is_empty()
     }

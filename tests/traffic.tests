@@ -1,4 +1,5 @@
 import detours { Link, Network, Plan, Travelers }
+import ./compare { has_same_digits }
 import ./maps { Town, diamond, double_chain, network_of }
 import ./model
 
@@ -9,7 +10,7 @@ test "a link's chance is the total probability of the routes that use it" (town:
     for link, chance in chances {
       expected = model.chance_of(link, trip.ways)
       expect 0.0 <= chance <= 1.0 and chance.is_near(expected, 1e-12)
-      expect model.has_same_digits(chance, expected)
+      expect has_same_digits(chance, expected)
     }
   }
 }

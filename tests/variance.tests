@@ -2,6 +2,7 @@
 
 import detours { CrowdRow, GoalPlan, Network, Plan, TripRow, TripTable }
 import random
+import ./compare { is_within_variance }
 import ./maps { Node, Town, network_of, rows_of, town_size }
 import ./model
 
@@ -72,7 +73,7 @@ fn expect_no_more_variance(map: Network, rows: [TripRow], tolerance: F64, seed: 
   }
 
   for link, variance in model.lone_variances(map.links, rows, tolerance) {
-    expect model.is_within_variance(squares[link], 300, variance)
+    expect is_within_variance(squares[link], 300, variance)
   }
 }
 
