@@ -17,10 +17,13 @@ None.
 11. A program that uses any of the package's calls can be released, unless it adds `must not panic` or `must terminate` itself. Such a program may be refused.
 
 ## Other rules
-- If several things are wrong with the input, the first is reported: for a network its size and then its links in the order given (each one's ends before its cost), for a trip's plan the start, the goal, the tolerance and then reachability, and for a goal's plan the goal and then the tolerance.
+- If several things are wrong with the input, the first is reported: for a network its size and then its links in the order given (each one's ends before its cost), for a trip's plan the start, the goal, the tolerance and then reachability, for a goal's plan the goal and then the tolerance, and for its squad the start and then the count.
 - When I ask a goal's plan for the route along some links, a start that's missing or can't reach the goal is reported as such, whatever the links are.
 - A squad of one leaves my generator just as a single draw does. A larger squad needn't leave it as that many single draws would.
-- A row is refused if its start or goal is missing, even if it has no travelers.
+- A squad's routes differ if their links do, so parallel links count. Each carries the probability that it has in a single draw, and for the same seed, a higher count only adds to the end of the list.
+- A squad compares routes by the exact difference of their costs. At the tiniest tolerances they come cheapest first, and those of equal cost in a random order, though their `probability` is 0 and their `log_probability` may be minus infinity.
+- In the largest crowd, of 2^63 - 1, a rare link's load can be two travelers short of its expected traffic.
+- A row of no travelers is accepted even if it can't reach its goal. It's still refused if its start or goal is missing.
 - For the same seed, a crowd on a goal's plan gets the loads of a table with the same rows, and a crowd with one start gets those of a plan for that trip.
 - Adding travelers for one goal can change how the loads for another are rounded, since all the goals draw from one generator.
 - A seed repeats its routes and loads within one version of the package. A change to the last digit of a chance can change them.
