@@ -111,6 +111,7 @@ pub fn heaviest_of(exits: [Exit]) -> F64 {
 
   var heaviest = -F64.infinity()
   for at, exit in exits {
+    // No exit so far is heavier, and one of them is as heavy.
     invariant every done in 0..at { exits[done].log_weight <= heaviest }
     invariant if at == 0 {
       heaviest == -F64.infinity()

@@ -93,12 +93,8 @@ proof fn fork_is_in_range(exits: [Exit], fork: Fork) {
     or (fork.log_unit == 0.0 and any exit in exits { exit.log_weight >= 0.0 })
   claim is_in_range(fork)
 
-  // These steps keep the search short.
-  prove every exit in exits { exit.log_weight + max_log_total <= max_log_total + 1.5 } by {
-    adding_keeps_the_limit(exit.log_weight)
-  }
-
-  near_its_unit_is_in_range(fork)
+  // This keeps the search short.
+  prove every exit in exits { exit.log_weight + max_log_total <= max_log_total + 1.5 }
 }
 
 // In these three, `step` is the log weight of a link, and `next` is the fork that it leads to.
@@ -126,17 +122,6 @@ proof fn weight_is_near_its_unit(step: F64, next: Fork, log_unit: F64) {
 proof fn cheapest_weighs_at_least_one(step: F64, next: Fork, log_unit: F64) {
   require is_in_range(next)
   claim if step == 0.0 and log_unit == 0.0 { step + next.log_weight_in(log_unit) >= 0.0 }
-}
-
-proof fn adding_keeps_the_limit(log_weight: F64) {
-  require log_weight <= 1.5
-  claim log_weight + max_log_total <= max_log_total + 1.5
-}
-
-proof fn near_its_unit_is_in_range(fork: Fork) {
-  require -0.5 <= fork.log_weight <= max_log_total + 1.5
-  require fork.log_unit >= 1.0 or (fork.log_unit == 0.0 and fork.log_weight >= 0.0)
-  claim is_in_range(fork)
 }
 
 proof fn floor_is_near(x: F64) {
