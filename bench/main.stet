@@ -3,7 +3,7 @@
 import detours { CrowdRow, GoalPlan, Network, Plan }
 import math
 import random { Rng }
-import /test/streets { square_of_streets }
+import ../test/streets { square_of_streets }
 
 const side = 1000
 

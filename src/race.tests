@@ -1,5 +1,5 @@
 import random
-import /tests/compare { is_plausible }
+import ../tests/compare { is_plausible }
 
 const races = 20_000
 

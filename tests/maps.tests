@@ -2,7 +2,7 @@
 
 import detours { Link, Network, Plan, TripRow }
 import random
-import /test/streets { square_of_streets }
+import ../test/streets { square_of_streets }
 import ./model
 
 // With so few nodes and costs, generated links often meet and their routes often tie.
